@@ -1,0 +1,42 @@
+// Finds the start marker in a row that arrives a dot at a time, by Knuth, Morris and Pratt's
+// method.
+//
+// A row's *overlap* is the size of the longest beginning of the marker that the row ends with. It's
+// all that has to be remembered, and when it reaches the marker's size, the marker has appeared.
+import ./dots { Dot }
+
+pub type Marker = List<Dot> where it.size > 0
+
+// What an overlap becomes after one more dot.
+data Successors { light: Size, dark: Size }
+
+fn Successors.after(self, dot: Dot) -> Size {
+  if dot is :dark { @dark } else { @light }
+}
+
+pub type Finder { pub readonly marker: Marker, by_overlap: List<Successors> }
+
+pub fn Finder.new(marker: Marker) -> Finder {
+  var by_overlap = List<Successors>()
+
+  // The overlap of the marker's dots so far, without the first. A mismatch carries on from there.
+  var fallback: Size = 0
+  for at, dot in marker {
+    on_mismatch = if at == 0 { Successors { light: 0, dark: 0 } } else { by_overlap[fallback] }
+    by_overlap.push(match dot {
+      :light => Successors { ..on_mismatch, light: at + 1 }
+      :dark => Successors { ..on_mismatch, dark: at + 1 }
+    })
+
+    fallback = on_mismatch.after(dot)
+  }
+
+  Finder { marker, by_overlap }
+}
+
+// Returns the overlap of a row that had this overlap, and has gained this dot.
+pub fn Finder.advance(self, overlap: Size, dot: Dot) -> Size {
+  require overlap < @marker.size
+
+  @by_overlap[overlap].after(dot)
+}
