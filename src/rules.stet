@@ -1,0 +1,41 @@
+// What the engineers ask of a pattern.
+import ./dots { Dot }
+import ./marker { Marker }
+
+// How many dots wide a bar or a space may be.
+pub data Widths { min: Size, max: Size } where 1 <= min <= max
+
+pub Widths is Shown {
+  fn text(self) -> Text { "{@min}-{@max}" }
+}
+
+pub Widths is FromText {
+  misfit = "must be a width in dots or a range such as 2-4, with 1 <= MIN <= MAX"
+
+  fn read(text: Str) -> Widths? {
+    (low, high) = text.cut('-')
+    thinnest = try Size.of(try low.parse_digits(10))
+    widest = try Size.of(try (high else low).parse_digits(10))
+    if 1 <= thinnest <= widest { Widths { min: thinnest, max: widest } } else { none }
+  }
+}
+
+pub data Rules { bars: Widths, spaces: Widths, ink: Size, marker: Marker }
+
+// Returns the limits on a run of this dot.
+pub fn Rules.widths(self, dot: Dot) -> Widths {
+  if dot is :dark { @bars } else { @spaces }
+}
+
+pub type Problem = marker_missing | marker_repeated | too_thin(Dot) | too_wide(Dot) | too_much_ink
+
+// The dots in `start..end` break a rule. If the row ends inside the marker, that's the missing dot.
+pub data Fault { problem: Problem, start: Int, end: Int }
+
+expect Widths.read("2-4") == Widths { min: 2, max: 4 }
+expect Widths.read("3") == Widths { min: 3, max: 3 }
+
+test "widths have to be positive and in order" {
+  expect Widths.read(each("", "0-2", "3-2", "-2", "2-", "1-2-3", "+1", "1-99999999999999999999"))
+    is none
+}

@@ -1,0 +1,84 @@
+// Applies the rules to a row a dot at a time.
+import ./dots { Dot }
+import ./marker { Finder }
+import ./rules { Fault, Problem, Rules }
+
+// All that matters about the dots so far. Rows that reach the same state can be finished in the
+// same ways, which is what lets them be counted together.
+pub data State {
+  marker_read: Size,  // how many of the leading marker's dots have been read
+  overlap: Size,      // the overlap with the marker, leaving out the row's first dot
+  dot: Dot,           // what the last bar or space is made of
+  width: Size,        // how wide it is so far
+  ink: Size,          // how many dots are dark
+}
+
+pub const blank = State { marker_read: 0, overlap: 0, dot: :light, width: 0, ink: 0 }
+
+pub type Scanner { pub readonly rules: Rules, finder: Finder }
+
+pub fn Scanner.new(rules: Rules) -> Scanner { Scanner { rules, finder: Finder(rules.marker) } }
+
+fn Scanner.next_overlap(self, state: State, dot: Dot) -> Size {
+  if state.marker_read == 0 { 0 } else { @finder.advance(state.overlap, dot) }
+}
+
+// Returns the reason that this dot can't come next, if there is one.
+fn Scanner.problem_with(self, state: State, dot: Dot) -> Problem? {
+  if @rules.marker.get(state.marker_read) is some(wanted) and dot != wanted {
+    return :marker_missing
+  }
+
+  limits = @rules.widths(state.dot)
+  if dot != state.dot and 0 < state.width < limits.min { return :too_thin(state.dot) }
+  if dot == state.dot and state.width >= limits.max { return :too_wide(dot) }
+  if dot is :dark and state.ink >= @rules.ink { return :too_much_ink }
+  if @next_overlap(state, dot) == @rules.marker.size { return :marker_repeated }
+  none
+}
+
+// Returns the reason that the row can't end here, if there is one.
+fn Scanner.problem_at_end(self, state: State) -> Problem? {
+  if state.marker_read < @rules.marker.size { return :marker_missing }
+  if state.width < @rules.widths(state.dot).min { return :too_thin(state.dot) }
+  none
+}
+
+fn Scanner.advance(self, state: State, dot: Dot) -> State {
+  State {
+    marker_read: min(state.marker_read + 1, @rules.marker.size),
+    overlap: @next_overlap(state, dot),
+    dot,
+    width: if dot == state.dot { state.width + 1 } else { 1 },
+    ink: if dot is :dark { state.ink + 1 } else { state.ink },
+  }
+}
+
+// Finds the dots to blame for a problem that came to light after `read` dots.
+fn Scanner.locate(self, problem: Problem, state: State, read: Size) -> Fault {
+  (start, end) = match problem {
+    :marker_missing | :too_much_ink => (read, read + 1)
+    :marker_repeated => (read + 1 - @rules.marker.size, read + 1)
+    :too_thin(_) => (read - state.width, read)
+    :too_wide(_) => (read - state.width, read + 1)
+  }
+
+  Fault { problem, start, end }
+}
+
+// Reads the beginning of a row, whose last bar or space may still grow. Fails with the first Fault.
+pub fn Scanner.scan(self, row: [Dot]) -> State {
+  var state = blank
+  for at, dot in row {
+    if @problem_with(state, dot) is some(problem) { fail @locate(problem, state, at) }
+    state = @advance(state, dot)
+  }
+
+  state
+}
+
+// Fails with the first Fault, unless the row is a legal pattern.
+pub fn Scanner.check(self, row: [Dot]) {
+  state = @scan(row)
+  if @problem_at_end(state) is some(problem) { fail @locate(problem, state, row.size) }
+}
