@@ -1,12 +1,112 @@
-// The command line of `stripes`.
+// The command line of `stripes`. This is the only module that reads or prints.
 import cli
+import io
+import system
+import ./census { Census }
+import ./dots { Dot }
+import ./rules { Rules, Widths }
+import ./scanner { Scanner }
 
 // Numbers the bar patterns that a label printer can reproduce cleanly.
-data Options {}
+// In a row of dots, 1 is dark and 0 is light.
+data Options {
+  bars: Widths,    // how many dark dots wide a bar may be
+  spaces: Widths,  // how many light dots wide a space may be
+  ink: Size,       // the most dark dots in a pattern, including the marker's
+  marker: Text,    // the dots that begin every pattern, and appear nowhere else in it
+  command: Command,
+}
 
-Options is cli.Cli
+Options is cli.Cli {
+  bars as "--bars MIN-MAX",
+  spaces as "--spaces MIN-MAX",
+  ink as "--ink N",
+  marker as "--marker DOTS",
+  command as "COMMAND"
+}
+
+type Command =
+  | check(rows: List<Text>)  // check rows of any length, or each line of standard input
+  | count(Lengths)           // count the legal patterns at each length
+
+data Lengths {
+  up_to: Size,  // the longest length to count, in dots
+}
+
+Lengths is cli.Cli { up_to as "--up-to N" }
+
+// The ways that a run can fail. Each holds the message for the user.
+type Failure = rejected(Text) | bad_option(Text)
+
+// Why one row or serial number was rejected.
+data Rejection { reason: Text }
+
+fn parse_row(text: [u8]) -> List<Dot> {
+  dots.parse(text) catch e { fail Rejection { reason: "dot {e.at + 1}: expected 0 or 1" } }
+}
+
+fn scanner_for(options: Options) -> Scanner {
+  marker = parse_row(options.marker) catch e { fail Failure.bad_option("--marker: {e.reason}") }
+  if marker.is_empty() { fail Failure.bad_option("--marker needs at least one dot") }
+  rules = Rules { bars: options.bars, spaces: options.spaces, ink: options.ink, marker }
+  scanner = Scanner(rules)
+  _ = scanner.scan(marker) catch fault {
+    fail Failure.bad_option("--marker: {rules.explain(fault)}")
+  }
+
+  scanner
+}
+
+// Prints a line for each operand, or if there are none, for each line of standard input. It stops
+// at the first that's rejected, so that line N of the output is always the answer to input N.
+fn answer_each(operands: [Text], answer: fn([u8]) -> Text fails Rejection) {
+  for at, operand in operands {
+    Console.print(answer(operand) catch e { fail Failure.rejected("operand {at + 1}: {e.reason}") })
+  }
+
+  if not operands.is_empty() { return }
+  var line_number = 0
+  io.each_stdin_line(line => {
+    line_number += 1
+    Console.print(answer(line) catch e { fail Failure.rejected("line {line_number}: {e.reason}") })
+  })
+}
+
+fn check_row(scanner: Scanner, text: [u8]) -> Text {
+  row = parse_row(text)
+  scanner.check(row) catch fault { fail Rejection { reason: scanner.rules.explain(fault) } }
+  "legal"
+}
+
+fn print_counts(scanner: Scanner, longest: Size) {
+  var census = Census(scanner)
+  while census.length < longest {
+    census.lengthen()
+    Console.print("{census.length} {census.count()}")
+  }
+}
+
+fn run(options: Options) {
+  scanner = scanner_for(options)
+  match options.command {
+    :check(rows) => answer_each(rows, text => check_row(scanner, text))
+    :count(lengths) => print_counts(scanner, lengths.up_to)
+  }
+}
+
+fn report(exit_code: u8, message: Str) -> u8 {
+  io.report(exit_code, "stripes: {system.unquoted_line(message)}")
+}
 
 fn main() -> u8 {
-  _ = cli.read<Options>("stripes") catch e { return cli.report(e) }
+  options = cli.read<Options>("stripes") catch e { return cli.report(e) }
+  run(options) catch e {
+    return match e {
+      Failure(:rejected(message)) => report(1, message)
+      Failure(:bad_option(message)) => report(2, message)
+      io.Error(reason) => report(2, "{reason}")
+    }
+  }
+
   0
 }

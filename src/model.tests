@@ -46,6 +46,11 @@ pub fn all_rows(length: Size) -> List<Text> {
   List.filled_by(1 << length, number => number.to_radix(2, length))
 }
 
+// Every legal pattern of this length, in order.
+pub fn Model.patterns(self, length: Size) -> List<Text> {
+  all_rows(length).filter(row => @is_legal(row))
+}
+
 // Random rules seldom allow any pattern, so these are chosen: markers that overlap themselves or
 // begin with a space, limits that leave no choice, and budgets that are tight, loose or too small.
 pub fn models() -> List<Model> {

@@ -32,6 +32,33 @@ pub type Problem = marker_missing | marker_repeated | too_thin(Dot) | too_wide(D
 // The dots in `start..end` break a rule. If the row ends inside the marker, that's the missing dot.
 pub data Fault { problem: Problem, start: Int, end: Int }
 
+// Says where the fault is and what's wrong there. People count dots from 1.
+pub fn Rules.explain(self, fault: Fault) -> Text {
+  place = if fault.end - fault.start == 1 {
+    "dot {fault.end}"
+  } else {
+    "dots {fault.start + 1}-{fault.end}"
+  }
+
+  reason = match fault.problem {
+    :marker_missing => "expected the start marker {dots.format(@marker)}"
+    :marker_repeated => "the start marker appears again"
+    :too_thin(dot) => "the {run_name(dot)} is thinner than {dot_count(@widths(dot).min)}"
+    :too_wide(dot) => "the {run_name(dot)} is wider than {dot_count(@widths(dot).max)}"
+    :too_much_ink => "the ink budget of {dot_count(@ink)} is exceeded"
+  }
+
+  "{place}: {reason}"
+}
+
+fn run_name(dot: Dot) -> Str {
+  if dot is :dark { "bar" } else { "space" }
+}
+
+fn dot_count(count: Int) -> Text {
+  if count == 1 { "1 dot" } else { "{count} dots" }
+}
+
 expect Widths.read("2-4") == Widths { min: 2, max: 4 }
 expect Widths.read("3") == Widths { min: 3, max: 3 }
 

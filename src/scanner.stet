@@ -54,6 +54,14 @@ fn Scanner.advance(self, state: State, dot: Dot) -> State {
   }
 }
 
+// Returns the state after one more dot, or none if that dot would break a rule.
+pub fn Scanner.step(self, state: State, dot: Dot) -> State? {
+  if @problem_with(state, dot) is none { @advance(state, dot) } else { none }
+}
+
+// Returns true if a row that ends in this state is legal.
+pub fn Scanner.can_end(self, state: State) -> Bool { @problem_at_end(state) is none }
+
 // Finds the dots to blame for a problem that came to light after `read` dots.
 fn Scanner.locate(self, problem: Problem, state: State, read: Size) -> Fault {
   (start, end) = match problem {

@@ -1,4 +1,3 @@
-import ./dots
 import ./model { all_rows, models, row_of }
 import ./rules { Widths }
 

@@ -1,0 +1,73 @@
+// These tests run the real main on a simulated machine.
+import server/scenarios { CommandResult, run_command }
+
+const limits = "--bars 2-4 --spaces 2-3 --ink 12 --marker 111100"
+
+fn with_tool(scene: fn()) { scenarios.run(main, autostart: false, scene) }
+
+fn stripes(command: Str, input: Str = "") -> CommandResult {
+  run_command("{limits} {command}", input: input)
+}
+
+fn printed(stdout: Str) -> CommandResult { CommandResult { stdout } }
+
+fn rejected(message: Str, stdout: Str = "") -> CommandResult {
+  CommandResult { exit_code: 1, stdout, stderr: "stripes: {message}\n" }
+}
+
+fn refused(message: Str) -> CommandResult {
+  CommandResult { exit_code: 2, stderr: "stripes: {message}\n" }
+}
+
+table Illegal   | row: Str              | message: Str {
+  no_marker     | "111000"              | "dot 4: expected the start marker 111100"
+  empty         | "''"                  | "dot 1: expected the start marker 111100"
+  second_marker | "111100111100"        | "dots 7-12: the start marker appears again"
+  thin_bar      | "111100100"           | "dot 7: the bar is thinner than 2 dots"
+  thin_space    | "111100110"           | "dot 9: the space is thinner than 2 dots"
+  wide_bar      | "111100111111"        | "dots 7-11: the bar is wider than 4 dots"
+  wide_space    | "11110000"            | "dots 5-8: the space is wider than 3 dots"
+  too_dark      | "1111001110011100111" | "dot 19: the ink budget of 12 dots is exceeded"
+  not_a_dot     | "1111é0"              | "dot 5: expected 0 or 1"
+}
+
+test "check rejects an illegal row with the position at fault" with scenarios {
+  with_tool(() => {
+    expect stripes("check 111100 11110011") == printed("legal\nlegal\n")
+    for case in Illegal.all {
+      expect stripes("check {case.row}") == rejected("operand 1: {case.message}")
+    }
+  })
+}
+
+test "without operands, lines are read until one is rejected" with scenarios {
+  with_tool(() => {
+    expect stripes("check") == printed("")
+    expect stripes("check", input: "111100\r\n1111000") == printed("legal\nlegal\n")
+    expect stripes("check", input: "111100\n\n111100\n")
+      == rejected("line 2: dot 1: expected the start marker 111100", stdout: "legal\n")
+  })
+}
+
+test "a marker that can't begin a pattern is refused" with scenarios {
+  with_tool(() => {
+    command = "check --bars 2-4 --spaces 1-3 --ink 5 --marker"
+    expect run_command("{command} 11111")
+      == refused("--marker: dots 1-5: the bar is wider than 4 dots")
+    expect run_command("{command} 10") == refused("--marker: dot 1: the bar is thinner than 2 dots")
+    expect run_command("{command} 1110111")
+      == refused("--marker: dot 7: the ink budget of 5 dots is exceeded")
+    expect run_command("{command} 1x") == refused("--marker: dot 2: expected 0 or 1")
+    expect run_command("{command} ''") == refused("--marker needs at least one dot")
+
+    // Its last bar is too thin by itself, but the next dot can widen it.
+    expect run_command("{command} 1101 11011") == printed("legal\n")
+  })
+}
+
+test "count lists every length, including those with no patterns" with scenarios {
+  with_tool(() => {
+    expect stripes("count --up-to 11")
+      == printed("1 0\n2 0\n3 0\n4 0\n5 0\n6 1\n7 1\n8 1\n9 2\n10 3\n11 4\n")
+  })
+}
