@@ -3,7 +3,7 @@ import big { Nat }
 import ./scanner { Scanner, State, blank }
 
 // How many rows of one length reach each state without breaking a rule.
-pub type Census { scanner: Scanner, pub readonly length: Int, rows: Map<State, Nat> }
+pub type Census { scanner: Scanner, pub readonly length: Size, rows: Map<State, Nat> }
 
 // Starts at length 0.
 pub fn Census.new(scanner: Scanner) -> Census {
@@ -37,4 +37,22 @@ pub fn Census.count(self) -> Nat {
   }
 
   total
+}
+
+// No length has enough patterns. This is the most that any has.
+pub data TooFew { most: Nat }
+
+// Returns the census at the shortest length that has at least this many patterns.
+//
+// Counts can fall as well as rise with the length, so it tries each in turn. The ink budget and the
+// widest space limit how long a row can be, so it runs out of rows in the end.
+pub fn shortest(scanner: Scanner, needed: Nat) -> Census {
+  var census = Census(scanner), most = Nat.zero()
+  loop {
+    count = census.count()
+    if count.compare(needed) >= 0 { return census }
+    if count.compare(most) > 0 { most = count }
+    if census.rows.is_empty() { fail TooFew { most } }
+    census.lengthen()
+  }
 }

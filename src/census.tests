@@ -28,3 +28,44 @@ test "a count far beyond 64 bits is exact" {
 
   expect count_at(rules, 203) == "907947388330615906394593939394821238467652"
 }
+
+test "the shortest length is the first at which the model has enough" {
+  for model in models() {
+    scanner = Scanner(model.rules())
+    var most = 0
+    for length in 0..=10 {
+      count = model.patterns(length).size
+      for needed in most + 1..=count {
+        expect shortest(scanner, Nat.from_u64(u64(needed))).length == length
+      }
+
+      most = max(most, count)
+    }
+  }
+}
+
+test "the search ends when the ink runs out" {
+  scanner = Scanner(Rules {
+    bars: Widths { min: 4, max: 5 },
+    spaces: Widths { min: 6, max: 6 },
+    ink: 13,
+    marker: row_of("11111000000"),
+  })
+
+  // A later bar of 5 can only come last, so no length has more than one pattern.
+  expect shortest(scanner, Nat.from_u64(1)).length == 11
+  expect shortest(scanner, Nat.from_u64(2)) fails TooFew { most: Nat.from_u64(1) }
+}
+
+test "a length is found even though shorter and longer ones have no patterns" {
+  scanner = Scanner(Rules {
+    bars: Widths { min: 5, max: 6 },
+    spaces: Widths { min: 5, max: 6 },
+    ink: 12,
+    marker: row_of("1111110"),
+  })
+
+  expect [11, 13, 16, 17, 19].map(length => count_at(scanner.rules, length))
+    == ["1", "0", "1", "2", "0"]
+  expect shortest(scanner, Nat.from_u64(2)).length == 17
+}

@@ -2,10 +2,11 @@
 import cli
 import io
 import system
-import ./census { Census }
+import ./census { Census, TooFew }
 import ./dots { Dot }
 import ./rules { Rules, Widths }
 import ./scanner { Scanner }
+import ./serials { Serials }
 
 // Numbers the bar patterns that a label printer can reproduce cleanly.
 // In a row of dots, 1 is dark and 0 is light.
@@ -28,12 +29,19 @@ Options is cli.Cli {
 type Command =
   | check(rows: List<Text>)  // check rows of any length, or each line of standard input
   | count(Lengths)           // count the legal patterns at each length
+  | shortest(Numbering)      // find the shortest length with a pattern for each serial number
 
 data Lengths {
   up_to: Size,  // the longest length to count, in dots
 }
 
 Lengths is cli.Cli { up_to as "--up-to N" }
+
+data Numbering {
+  serials: Serials,  // the serial numbers to hold, including both ends
+}
+
+Numbering is cli.Cli { serials as "--serials FIRST-LAST" }
 
 // The ways that a run can fail. Each holds the message for the user.
 type Failure = rejected(Text) | bad_option(Text)
@@ -82,8 +90,20 @@ fn print_counts(scanner: Scanner, longest: Size) {
   var census = Census(scanner)
   while census.length < longest {
     census.lengthen()
-    Console.print("{census.length} {census.count()}")
+    print_count(census)
   }
+}
+
+fn print_count(census: Census) { Console.print("{census.length} {census.count()}") }
+
+fn no_room(serials: Serials, too_few: TooFew) -> Failure {
+  :rejected(
+    "the range has {serials.count()} serials, and no length has more than {too_few.most} patterns"
+  )
+}
+
+fn print_shortest(scanner: Scanner, serials: Serials) {
+  print_count(census.shortest(scanner, serials.count()) catch e { fail no_room(serials, e) })
 }
 
 fn run(options: Options) {
@@ -91,6 +111,7 @@ fn run(options: Options) {
   match options.command {
     :check(rows) => answer_each(rows, text => check_row(scanner, text))
     :count(lengths) => print_counts(scanner, lengths.up_to)
+    :shortest(numbering) => print_shortest(scanner, numbering.serials)
   }
 }
 

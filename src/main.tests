@@ -71,3 +71,13 @@ test "count lists every length, including those with no patterns" with scenarios
       == printed("1 0\n2 0\n3 0\n4 0\n5 0\n6 1\n7 1\n8 1\n9 2\n10 3\n11 4\n")
   })
 }
+
+test "shortest prints the length and its count" with scenarios {
+  with_tool(() => {
+    expect stripes("shortest --serials 5-5") == printed("6 1\n")
+    expect stripes("shortest --serials 1-3") == printed("10 3\n")
+    expect stripes("shortest --serials 0-3") == printed("11 4\n")
+    expect stripes("shortest --serials 1-1000")
+      == rejected("the range has 1000 serials, and no length has more than 42 patterns")
+  })
+}

@@ -1,0 +1,37 @@
+// A range of serial numbers, which may be of any size.
+import big { Nat }
+import system
+
+// Both ends are included.
+pub data Serials { first: Nat, last: Nat } where first.compare(last) <= 0
+
+pub Serials is Shown {
+  fn text(self) -> Text { "{@first}-{@last}" }
+}
+
+pub Serials is FromText {
+  misfit = "must be a range of whole numbers such as 0-9999, with FIRST <= LAST"
+
+  fn read(text: Str) -> Serials? {
+    (low, high) = text.cut('-')
+    first = try parse_serial(low)
+    last = try parse_serial(try high)
+    if first.compare(last) <= 0 { Serials { first, last } } else { none }
+  }
+}
+
+pub fn parse_serial(text: Str) -> Nat? { Nat.parse_decimal(text, system.no_limit) }
+
+// Returns how many serial numbers there are.
+pub fn Serials.count(self) -> Nat {
+  span = @last.checked_sub(@first) else panic("a range's ends are in order")
+  span.add(Nat.from_u64(1))
+}
+
+expect Serials.read("1000-9999")?.count() == Nat.from_u64(9000)
+expect Serials.read("7-007")?.count() == Nat.from_u64(1)
+expect Serials.read("0-18446744073709551615")?.count() == Nat.from_u64(1).shl(64)
+
+test "a range needs two ends, in order" {
+  expect Serials.read(each("", "9", "9-8", "-9", "1-", "-1-9", "1-2-3", "1-+2", "1-1e6")) is none
+}
