@@ -1,0 +1,17 @@
+import ./model { models, row_of }
+
+test "the ranks are the positions in the model's list of patterns" {
+  for model in models() {
+    for length in 0..=10 {
+      ranking = Ranking(Scanner(model.rules()), length)
+      patterns = model.patterns(length)
+      for position, pattern in patterns {
+        rank = Nat.from_u64(u64(position))
+        expect ranking.pattern(rank) == row_of(pattern)
+        expect ranking.rank(row_of(pattern)) == rank
+      }
+
+      expect ranking.pattern(Nat.from_u64(u64(patterns.size))) is none
+    }
+  }
+}
