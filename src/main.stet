@@ -3,10 +3,11 @@ import cli
 import io
 import system
 import ./census { Census, TooFew }
+import ./codebook { Codebook }
 import ./dots { Dot }
 import ./rules { Rules, Widths }
 import ./scanner { Scanner }
-import ./serials { Serials }
+import ./serials { Serials, parse_serial }
 
 // Numbers the bar patterns that a label printer can reproduce cleanly.
 // In a row of dots, 1 is dark and 0 is light.
@@ -30,6 +31,10 @@ type Command =
   | check(rows: List<Text>)  // check rows of any length, or each line of standard input
   | count(Lengths)           // count the legal patterns at each length
   | shortest(Numbering)      // find the shortest length with a pattern for each serial number
+  // convert serial numbers, or each line of standard input, to rows
+  | encode(numbers: List<Text>, Numbering)
+  // convert rows, or each line of standard input, to serial numbers
+  | decode(rows: List<Text>, Numbering)
 
 data Lengths {
   up_to: Size,  // the longest length to count, in dots
@@ -106,12 +111,42 @@ fn print_shortest(scanner: Scanner, serials: Serials) {
   print_count(census.shortest(scanner, serials.count()) catch e { fail no_room(serials, e) })
 }
 
+fn codebook_for(scanner: Scanner, serials: Serials) -> Codebook {
+  Codebook(scanner, serials) catch e { fail no_room(serials, e) }
+}
+
+fn encode_serial(book: Codebook, text: [u8]) -> Text {
+  if text.utf8() is some(digits)
+      and parse_serial(digits) is some(serial)
+      and book.encode(serial) is some(row) {
+    return dots.format(row)
+  }
+
+  fail Rejection {
+    reason: "expected a serial number from {book.serials.first} to {book.serials.last}",
+  }
+}
+
+fn decode_row(book: Codebook, text: [u8]) -> Text {
+  row = parse_row(text)
+  serial = book.decode(row) catch misread { fail Rejection { reason: book.explain(misread) } }
+  serial.decimal()
+}
+
 fn run(options: Options) {
   scanner = scanner_for(options)
   match options.command {
     :check(rows) => answer_each(rows, text => check_row(scanner, text))
     :count(lengths) => print_counts(scanner, lengths.up_to)
     :shortest(numbering) => print_shortest(scanner, numbering.serials)
+    :encode(numbers, numbering) => {
+      book = codebook_for(scanner, numbering.serials)
+      answer_each(numbers, text => encode_serial(book, text))
+    }
+    :decode(rows, numbering) => {
+      book = codebook_for(scanner, numbering.serials)
+      answer_each(rows, text => decode_row(book, text))
+    }
   }
 }
 

@@ -81,3 +81,50 @@ test "shortest prints the length and its count" with scenarios {
       == rejected("the range has 1000 serials, and no length has more than 42 patterns")
   })
 }
+
+// The four patterns of length 11 are 11110001100, 11110001111, 11110011000 and 11110011100.
+test "encode and decode undo each other" with scenarios {
+  with_tool(() => {
+    rows = "11110001100\n11110001111\n11110011000\n11110011100\n"
+    expect stripes("encode --serials 7-10 7 8 9 010") == printed(rows)
+    expect stripes("encode --serials 7-10", input: "7\n8\n9\n10\n") == printed(rows)
+    expect stripes("decode --serials 7-10", input: rows) == printed("7\n8\n9\n10\n")
+    expect stripes("decode --serials 7-10 11110011000") == printed("9\n")
+  })
+}
+
+test "encode rejects what isn't a serial in the range" with scenarios {
+  with_tool(() => {
+    for serial in ["6", "11", "-7", "7.0", "''", "99999999999999999999999"] {
+      expect stripes("encode --serials 7-10 7 {serial} 8")
+        == rejected("operand 2: expected a serial number from 7 to 10", stdout: "11110001100\n")
+    }
+
+    expect run_command("{limits} encode --serials 7-10", input: [0xff])
+      == rejected("line 1: expected a serial number from 7 to 10")
+
+    expect stripes("encode --serials 1-43 1")
+      == rejected("the range has 43 serials, and no length has more than 42 patterns")
+  })
+}
+
+// Serials 1 to 6 take six of the eight patterns of length 14, and the last is 11110011001111.
+table Undecodable     | row: Str          | message: Str {
+  short               | "1111000110011"   | "dot 14: the row ends too soon, since the length is 14"
+  empty               | ""                | "dot 1: the row ends too soon, since the length is 14"
+  long                | "111100011001111" | "dot 15: the row goes on too long, since the length is 14"
+  broken_past_the_end | "111100011001110" | "dot 15: the row goes on too long, since the length is 14"
+  dot_lost            | "1111000100111"   | "dot 8: the bar is thinner than 2 dots"
+  thin_at_the_end     | "11110001100110"  | "dot 14: the space is thinner than 2 dots"
+  unused              | "11110011100111"  | "dot 9: the pattern is legal, but lies beyond serial 6"
+  not_a_dot           | "11110 01100111"  | "dot 6: expected 0 or 1"
+}
+
+test "decode rejects a row with the position at fault" with scenarios {
+  with_tool(() => {
+    for case in Undecodable.all {
+      expect stripes("decode --serials 1-6", input: "{case.row}\n")
+        == rejected("line 1: {case.message}")
+    }
+  })
+}
