@@ -1,7 +1,13 @@
 // Applies the rules to a row a dot at a time.
 import ./dots { Dot }
-import ./marker { Finder }
+import ./legality {
+  has_marker_at, has_no_later_marker, has_nothing_too_thin, has_nothing_too_wide, ink_in, is_fault,
+  is_first_fault, is_legal, is_legal_so_far, is_run, is_solid, limits_on,
+}
+import ./marker { Finder, ends_with_part, overlap_is_enough, overlap_of }
 import ./rules { Fault, Problem, Rules }
+
+part proofs/scanner
 
 // All that matters about the dots so far. Rows that reach the same state can be finished in the
 // same ways, which is what lets them be counted together.
@@ -16,6 +22,7 @@ pub data State {
 pub const blank = State { marker_read: 0, overlap: 0, dot: :light, width: 0, ink: 0 }
 
 pub type Scanner { pub readonly rules: Rules, finder: Finder }
+  claim @finder.marker == @rules.marker
 
 pub fn Scanner.new(rules: Rules) -> Scanner { Scanner { rules, finder: Finder(rules.marker) } }
 
@@ -56,11 +63,17 @@ fn Scanner.advance(self, state: State, dot: Dot) -> State {
 
 // Returns the state after one more dot, or none if that dot would break a rule.
 pub fn Scanner.step(self, state: State, dot: Dot) -> State? {
+  claim result == state_after(@rules, state, dot)
+
   if @problem_with(state, dot) is none { @advance(state, dot) } else { none }
 }
 
 // Returns true if a row that ends in this state is legal.
-pub fn Scanner.can_end(self, state: State) -> Bool { @problem_at_end(state) is none }
+pub fn Scanner.can_end(self, state: State) -> Bool {
+  claim result == is_final(@rules, state)
+
+  @problem_at_end(state) is none
+}
 
 // Finds the dots to blame for a problem that came to light after `read` dots.
 fn Scanner.locate(self, problem: Problem, state: State, read: Size) -> Fault {
@@ -76,8 +89,23 @@ fn Scanner.locate(self, problem: Problem, state: State, read: Size) -> Fault {
 
 // Reads the beginning of a row, whose last bar or space may still grow. Fails with the first Fault.
 pub fn Scanner.scan(self, row: [Dot]) -> State {
+  claim if succeeds { describes(@rules, row, result) }
+  claim if fails fault {
+    is_first_fault(@rules, row, fault) and not is_legal_so_far(@rules, row)
+  }
+
   var state = blank
   for at, dot in row {
+    invariant describes(@rules, row[..at], state)
+
+    prove row[..at + 1] == row[..at] + [dot]
+    proof step_is_right(@rules, row[..at], state, dot)
+    proof overlap_finds_marker(@rules, row[..at], state, dot)
+    prove if is_legal_so_far(@rules, row) { is_legal_so_far(@rules, row[..at + 1]) } by {
+      beginning_is_legal(@rules, row, at + 1)
+    }
+
+    proof if at > 0 { beginning_is_legal(@rules, row[..at], at - 1) }
     if @problem_with(state, dot) is some(problem) { fail @locate(problem, state, at) }
     state = @advance(state, dot)
   }
@@ -87,6 +115,15 @@ pub fn Scanner.scan(self, row: [Dot]) -> State {
 
 // Fails with the first Fault, unless the row is a legal pattern.
 pub fn Scanner.check(self, row: [Dot]) {
+  claim succeeds == is_legal(@rules, row)
+  claim if fails fault { is_first_fault(@rules, row, fault) }
+
+  prove if is_legal(@rules, row) { is_legal_so_far(@rules, row) } by {
+    beginning_is_legal(@rules, row, row.size)
+  }
+
   state = @scan(row)
+  proof ending_is_right(@rules, row, state)
+  proof beginning_is_legal(@rules, row, max(row.size - 1, 0))
   if @problem_at_end(state) is some(problem) { fail @locate(problem, state, row.size) }
 }

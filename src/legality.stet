@@ -1,0 +1,87 @@
+// What "legal" means. The claims in the other modules are stated in these terms, which look at a
+// whole row at once and share no code with the program. Nothing here runs.
+import ./dots { Dot }
+import ./rules { Fault, Rules, Widths }
+
+pub spec fn is_legal(rules: Rules, row: [Dot]) -> Bool {
+  has_marker_at(rules, row, 0)
+    and has_no_later_marker(rules, row)
+    and ink_in(row) <= rules.ink
+    and has_nothing_too_wide(rules, row)
+    and has_nothing_too_thin(rules, row, row.size + 1)
+}
+
+// No rule is broken yet, though the marker and the last bar or space may be unfinished.
+pub spec fn is_legal_so_far(rules: Rules, row: [Dot]) -> Bool {
+  (every at in 0..min(row.size, rules.marker.size) { row[at] == rules.marker[at] })
+    and has_no_later_marker(rules, row)
+    and ink_in(row) <= rules.ink
+    and has_nothing_too_wide(rules, row)
+    and has_nothing_too_thin(rules, row, row.size)
+}
+
+// The fault's dots really do break the rule that it names.
+pub spec fn is_fault(rules: Rules, row: [Dot], fault: Fault) -> Bool {
+  (start, end) = (fault.start, fault.end)
+  match fault.problem {
+    :marker_missing => end == start + 1
+      and 0 <= start <= row.size
+      and start < rules.marker.size
+      and (start == row.size or row[start] != rules.marker[start])
+    :marker_repeated =>
+      start > 0 and end == start + rules.marker.size and has_marker_at(rules, row, start)
+    :too_thin(dot) =>
+      is_run(row, start, end) and row[start] == dot and end - start < limits_on(rules, dot).min
+    :too_wide(dot) =>
+      is_solid(row, start, end) and row[start] == dot and end - start > limits_on(rules, dot).max
+    :too_much_ink => end == start + 1 and 0 < end <= row.size and ink_in(row[..end]) > rules.ink
+  }
+}
+
+// It's a fault, and no rule is broken before its last dot.
+pub spec fn is_first_fault(rules: Rules, row: [Dot], fault: Fault) -> Bool {
+  is_fault(rules, row, fault) and is_legal_so_far(rules, row[..fault.end - 1])
+}
+
+pub spec fn has_marker_at(rules: Rules, row: [Dot], at: Int) -> Bool {
+  0 <= at <= row.size - rules.marker.size and row[at..at + rules.marker.size] == rules.marker
+}
+
+pub spec fn has_no_later_marker(rules: Rules, row: [Dot]) -> Bool {
+  every at in 1..row.size { not has_marker_at(rules, row, at) }
+}
+
+pub spec fn ink_in(row: [Dot]) -> Int { row.count(dot => dot == Dot.dark) }
+
+pub spec fn limits_on(rules: Rules, dot: Dot) -> Widths {
+  if dot == Dot.dark { rules.bars } else { rules.spaces }
+}
+
+// The dots in `start..end` are all dark or all light.
+pub spec fn is_solid(row: [Dot], start: Int, end: Int) -> Bool {
+  0 <= start < end <= row.size and every at in start..end { row[at] == row[start] }
+}
+
+// The dots in `start..end` are one whole bar or space.
+pub spec fn is_run(row: [Dot], start: Int, end: Int) -> Bool {
+  is_solid(row, start, end)
+    and (start == 0 or row[start - 1] != row[start])
+    and (end == row.size or row[end] != row[start])
+}
+
+pub spec fn has_nothing_too_wide(rules: Rules, row: [Dot]) -> Bool {
+  every end in 0..row.size + 1 {
+    every start in 0..end {
+      if is_solid(row, start, end) { end - start <= limits_on(rules, row[start]).max }
+    }
+  }
+}
+
+// This covers the bars and spaces whose end is below `limit`.
+pub spec fn has_nothing_too_thin(rules: Rules, row: [Dot], limit: Int) -> Bool {
+  every end in 0..limit {
+    every start in 0..end {
+      if is_run(row, start, end) { end - start >= limits_on(rules, row[start]).min }
+    }
+  }
+}

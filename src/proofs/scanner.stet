@@ -1,0 +1,169 @@
+part of scanner
+
+// The state says what its fields' comments say of the row, and the row has broken no rule.
+pub spec fn describes(rules: Rules, row: [Dot], state: State) -> Bool {
+  is_legal_so_far(rules, row)
+    and state.marker_read == min(row.size, rules.marker.size)
+    and state.ink == ink_in(row)
+    and state.overlap < rules.marker.size
+    and if row.size == 0 {
+      state == blank
+    } else {
+      state.overlap == overlap_of(row[1..], rules.marker)
+        and is_run(row, row.size - state.width, row.size)
+        and state.dot == row[row.size - 1]
+    }
+}
+
+spec fn overlap_after(rules: Rules, state: State, dot: Dot) -> Int {
+  if state.marker_read == 0 { return 0 }
+  overlap_of(rules.marker[..min(state.overlap, rules.marker.size)] + [dot], rules.marker)
+}
+
+// This is `Scanner.step` in a form that a recursive spec function can call.
+pub spec fn state_after(rules: Rules, state: State, dot: Dot) -> State? {
+  claim if result is some(next) { next.overlap < rules.marker.size }
+
+  limits = limits_on(rules, state.dot)
+  if state.marker_read < rules.marker.size and dot != rules.marker[state.marker_read] {
+    return none
+  }
+
+  if dot != state.dot and 0 < state.width < limits.min { return none }
+  if dot == state.dot and state.width >= limits.max { return none }
+  if dot == Dot.dark and state.ink >= rules.ink { return none }
+  if overlap_after(rules, state, dot) == rules.marker.size { return none }
+  State {
+    marker_read: min(state.marker_read + 1, rules.marker.size),
+    overlap: overlap_after(rules, state, dot),
+    dot,
+    width: if dot == state.dot { state.width + 1 } else { 1 },
+    ink: if dot == Dot.dark { state.ink + 1 } else { state.ink },
+  }
+}
+
+pub spec fn is_final(rules: Rules, state: State) -> Bool {
+  state.marker_read >= rules.marker.size and state.width >= limits_on(rules, state.dot).min
+}
+
+// A rule that's broken stays broken, whatever dots follow.
+pub proof fn beginning_is_legal(rules: Rules, row: [Dot], size: Int) {
+  require 0 <= size <= row.size
+  require is_legal_so_far(rules, row) or is_legal(rules, row)
+  claim is_legal_so_far(rules, row[..size])
+
+  head = row[..size]
+  prove every at in 1..size {
+    if has_marker_at(rules, head, at) { has_marker_at(rules, row, at) }
+  }
+
+  prove every end in 0..size + 1 {
+    every start in 0..end {
+      if is_solid(head, start, end) { is_solid(row, start, end) }
+    }
+  }
+
+  prove every end in 0..size {
+    every start in 0..end {
+      if is_run(head, start, end) { is_run(row, start, end) }
+    }
+  }
+}
+
+// The overlap reaches the marker's size just when the new dot completes a later marker.
+proof fn overlap_finds_marker(rules: Rules, row: [Dot], state: State, dot: Dot) {
+  require describes(rules, row, state)
+  claim overlap_after(rules, state, dot) == overlap_of((row + [dot])[1..], rules.marker)
+  claim (overlap_after(rules, state, dot) == rules.marker.size)
+    == (row.size >= rules.marker.size
+      and has_marker_at(rules, row + [dot], row.size + 1 - rules.marker.size))
+
+  if row.size > 0 {
+    prove (row + [dot])[1..] == row[1..] + [dot]
+    overlap_is_enough(row[1..], dot, rules.marker)
+  }
+
+  prove (overlap_after(rules, state, dot) == rules.marker.size)
+    == ends_with_part((row + [dot])[1..], rules.marker, rules.marker.size)
+}
+
+proof fn accepted_dot_is_legal(rules: Rules, row: [Dot], state: State, dot: Dot, next: State) {
+  require describes(rules, row, state), state_after(rules, state, dot) == next
+  claim describes(rules, row + [dot], next)
+
+  longer = row + [dot]
+  overlap_finds_marker(rules, row, state, dot)
+  prove every at in 1..longer.size - rules.marker.size {
+    if has_marker_at(rules, longer, at) { has_marker_at(rules, row, at) }
+  }
+
+  prove has_no_later_marker(rules, longer)
+  prove is_run(longer, longer.size - next.width, longer.size)
+  prove every end in 0..longer.size {
+    every start in 0..end {
+      if is_solid(longer, start, end) { is_solid(row, start, end) }
+    }
+  }
+
+  prove every start in 0..longer.size {
+    if is_solid(longer, start, longer.size) {
+      start >= longer.size - next.width and longer[start] == dot
+    }
+  }
+
+  prove has_nothing_too_wide(rules, longer)
+  prove every end in 0..longer.size {
+    every start in 0..end {
+      if is_run(longer, start, end) { is_run(row, start, end) }
+    }
+  }
+
+  only_one_last_run(row, row.size - state.width)
+  prove has_nothing_too_thin(rules, longer, longer.size)
+}
+
+proof fn only_one_last_run(row: [Dot], start: Int) {
+  claim if is_run(row, start, row.size) {
+    every other in 0..row.size {
+      if is_run(row, other, row.size) { other == start }
+    }
+  }
+}
+
+proof fn refused_dot_is_illegal(rules: Rules, row: [Dot], state: State, dot: Dot) {
+  require describes(rules, row, state), state_after(rules, state, dot) is none
+  claim not is_legal_so_far(rules, row + [dot])
+
+  longer = row + [dot]
+  overlap_finds_marker(rules, row, state, dot)
+  if row.size > 0 {
+    prove if dot == state.dot {
+      is_solid(longer, row.size - state.width, longer.size)
+    } else {
+      is_run(longer, row.size - state.width, row.size)
+    }
+  }
+}
+
+// The scanner takes a dot just when the row is still legal with it.
+pub proof fn step_is_right(rules: Rules, row: [Dot], state: State, dot: Dot) {
+  require describes(rules, row, state)
+  claim if state_after(rules, state, dot) is some(next) {
+    describes(rules, row + [dot], next)
+  } else {
+    not is_legal_so_far(rules, row + [dot])
+  }
+
+  if state_after(rules, state, dot) is some(next) {
+    accepted_dot_is_legal(rules, row, state, dot, next)
+  } else {
+    refused_dot_is_illegal(rules, row, state, dot)
+  }
+}
+
+pub proof fn ending_is_right(rules: Rules, row: [Dot], state: State) {
+  require describes(rules, row, state)
+  claim is_legal(rules, row) == is_final(rules, state)
+
+  only_one_last_run(row, row.size - state.width)
+}
