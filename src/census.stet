@@ -1,12 +1,43 @@
 // Counts the legal patterns at each length in turn, without listing them.
 import big { Nat }
-import ./scanner { Scanner, State, blank }
+import ./legality { pattern_count }
+import ./rules { Rules }
+import ./scanner { Scanner, State, blank, ways, ways_count_patterns }
 
 // How many rows of one length reach each state without breaking a rule.
-pub type Census { scanner: Scanner, pub readonly length: Size, rows: Map<State, Nat> }
+pub type Census { pub readonly scanner: Scanner, pub readonly length: Size, rows: Map<State, Nat> }
+  // Every pattern of this length or more begins with one of these rows.
+  claim every total: Size {
+    if total >= @length {
+      finished(@scanner.rules, @rows.entry_list(), total - @length)
+        == pattern_count(@scanner.rules, total)
+    }
+  }
+  claim every state, _ in @rows { is_within_reach(@scanner.rules, state, @length) }
+
+// Each dark dot is preceded by at most one space, so a row's ink limits its length.
+spec fn is_within_reach(rules: Rules, state: State, length: Int) -> Bool {
+  last_space = if state.dot is :light { state.width } else { 0 }
+  state.ink <= rules.ink
+    and last_space <= rules.spaces.max
+    and length <= state.ink * (rules.spaces.max + 1) + last_space
+}
+
+// The number of patterns that these rows make with `left` more dots.
+spec fn finished(rules: Rules, rows: [MapEntry<State, Nat>], left: Int) -> Int {
+  rows.sum(entry => entry.value.value() * ways(rules, entry.key, left))
+}
 
 // Starts at length 0.
 pub fn Census.new(scanner: Scanner) -> Census {
+  claim result.scanner == scanner and result.length == 0
+
+  prove every total: Size {
+    ways(scanner.rules, blank, total) == pattern_count(scanner.rules, total)
+  } by {
+    ways_count_patterns(scanner.rules, total)
+  }
+
   var rows = Map<State, Nat>()
   rows[blank] = Nat.from_u64(1)
   Census { scanner, length: 0, rows }
@@ -14,8 +45,16 @@ pub fn Census.new(scanner: Scanner) -> Census {
 
 // Moves on to rows that are one dot longer.
 pub fn Census.lengthen(edit self) {
+  claim @scanner == old @scanner and @length == old @length + 1
+
   var longer = Map<State, Nat>()
   for state, count in @rows {
+    invariant every next, _ in longer { is_within_reach(@scanner.rules, next, @length + 1) }
+    invariant every left: Size {
+      finished(@scanner.rules, longer.entry_list(), left)
+        == finished(@scanner.rules, @rows.entry_list()[..@rows.size - _rest.size()], left + 1)
+    }
+
     add_rows(edit longer, @scanner.step(state, :light), count)
     add_rows(edit longer, @scanner.step(state, :dark), count)
   }
@@ -25,14 +64,27 @@ pub fn Census.lengthen(edit self) {
 }
 
 fn add_rows(edit rows: Map<State, Nat>, reached: State?, count: Nat) {
+  claim every rules: Rules {
+    every left: Size {
+      finished(rules, rows.entry_list(), left)
+        == finished(rules, (old rows).entry_list(), left)
+          + count.value() * ways(rules, reached, left)
+    }
+  }
+
   state = reached else return
   rows[state] = if rows.get(state) is some(earlier) { earlier.add(count) } else { count }
 }
 
 // Returns the number of legal patterns at this length.
 pub fn Census.count(self) -> Nat {
+  claim result.value() == pattern_count(@scanner.rules, @length)
+
   var total = Nat.zero()
   for state, count in @rows {
+    invariant total.value()
+      == finished(@scanner.rules, @rows.entry_list()[..@rows.size - _rest.size()], 0)
+
     if @scanner.can_end(state) { total = total.add(count) }
   }
 
@@ -47,8 +99,31 @@ pub data TooFew { most: Nat }
 // Counts can fall as well as rise with the length, so it tries each in turn. The ink budget and the
 // widest space limit how long a row can be, so it runs out of rows in the end.
 pub fn shortest(scanner: Scanner, needed: Nat) -> Census {
+  claim terminates
+  claim if succeeds {
+    result.scanner == scanner
+      and pattern_count(scanner.rules, result.length) >= needed.value()
+      and every shorter in 0..result.length {
+        pattern_count(scanner.rules, shorter) < needed.value()
+      }
+  }
+
+  claim if fails too_few {
+    too_few.most.value() < needed.value()
+      and every length: Size { pattern_count(scanner.rules, length) <= too_few.most.value() }
+  }
+
   var census = Census(scanner), most = Nat.zero()
   loop {
+    invariant census.scanner == scanner
+    invariant most.value() < needed.value() or most.value() == 0
+    invariant every shorter in 0..census.length {
+      pattern_count(scanner.rules, shorter) < needed.value()
+        and pattern_count(scanner.rules, shorter) <= most.value()
+    }
+
+    decreases (scanner.rules.ink + 1) * (scanner.rules.spaces.max + 1) - census.length
+
     count = census.count()
     if count.compare(needed) >= 0 { return census }
     if count.compare(most) > 0 { most = count }

@@ -11,6 +11,21 @@ pub spec fn is_legal(rules: Rules, row: [Dot]) -> Bool {
     and has_nothing_too_thin(rules, row, row.size + 1)
 }
 
+// The number of legal patterns of this length, found by trying every row.
+pub spec fn pattern_count(rules: Rules, length: Int) -> Int { endings(rules, [], length) }
+
+// The number of ways to make the row legal by adding exactly `left` dots.
+pub spec fn endings(rules: Rules, row: [Dot], left: Int) -> Int {
+  claim result >= 0
+  decreases left
+
+  if left <= 0 {
+    return if is_legal(rules, row) { 1 } else { 0 }
+  }
+
+  endings(rules, row + [Dot.light], left - 1) + endings(rules, row + [Dot.dark], left - 1)
+}
+
 // No rule is broken yet, though the marker and the last bar or space may be unfinished.
 pub spec fn is_legal_so_far(rules: Rules, row: [Dot]) -> Bool {
   (every at in 0..min(row.size, rules.marker.size) { row[at] == rules.marker[at] })

@@ -1,8 +1,9 @@
 // Applies the rules to a row a dot at a time.
 import ./dots { Dot }
 import ./legality {
-  has_marker_at, has_no_later_marker, has_nothing_too_thin, has_nothing_too_wide, ink_in, is_fault,
-  is_first_fault, is_legal, is_legal_so_far, is_run, is_solid, limits_on,
+  endings, pattern_count, has_marker_at, has_no_later_marker, has_nothing_too_thin,
+  has_nothing_too_wide, ink_in, is_fault, is_first_fault, is_legal, is_legal_so_far, is_run,
+  is_solid, limits_on,
 }
 import ./marker { Finder, ends_with_part, overlap_is_enough, overlap_of }
 import ./rules { Fault, Problem, Rules }

@@ -167,3 +167,64 @@ pub proof fn ending_is_right(rules: Rules, row: [Dot], state: State) {
 
   only_one_last_run(row, row.size - state.width)
 }
+
+// The number of ways to finish from a state with exactly `left` more dots. None is a broken row.
+pub spec fn ways(rules: Rules, reached: State?, left: Int) -> Int {
+  claim result >= 0
+  decreases left
+
+  state = reached else return 0
+  if left <= 0 {
+    return if is_final(rules, state) { 1 } else { 0 }
+  }
+
+  ways(rules, state_after(rules, state, :light), left - 1)
+    + ways(rules, state_after(rules, state, :dark), left - 1)
+}
+
+proof fn broken_row_has_no_endings(rules: Rules, row: [Dot], left: Int) {
+  require not is_legal_so_far(rules, row)
+  claim endings(rules, row, left) == 0
+  decreases left
+
+  prove row[..row.size] == row
+
+  if is_legal(rules, row) { beginning_is_legal(rules, row, row.size) }
+  if left <= 0 { return }
+  prove every dot: Dot { not is_legal_so_far(rules, row + [dot]) } by {
+    prove (row + [dot])[..row.size] == row
+    if is_legal_so_far(rules, row + [dot]) { beginning_is_legal(rules, row + [dot], row.size) }
+  }
+
+  broken_row_has_no_endings(rules, row + [Dot.light], left - 1)
+  broken_row_has_no_endings(rules, row + [Dot.dark], left - 1)
+}
+
+// Counting by states gives the same answer as trying every way to finish the row.
+pub proof fn ways_are_endings(rules: Rules, row: [Dot], reached: State?, left: Int) {
+  require if reached is some(state) {
+    describes(rules, row, state)
+  } else {
+    not is_legal_so_far(rules, row)
+  }
+
+  claim ways(rules, reached, left) == endings(rules, row, left)
+  decreases left
+
+  if reached is some(state) {
+    ending_is_right(rules, row, state)
+    if left <= 0 { return }
+    step_is_right(rules, row, state, :light)
+    step_is_right(rules, row, state, :dark)
+    ways_are_endings(rules, row + [Dot.light], state_after(rules, state, :light), left - 1)
+    ways_are_endings(rules, row + [Dot.dark], state_after(rules, state, :dark), left - 1)
+  } else {
+    broken_row_has_no_endings(rules, row, left)
+  }
+}
+
+pub proof fn ways_count_patterns(rules: Rules, length: Int) {
+  claim ways(rules, blank, length) == pattern_count(rules, length)
+
+  ways_are_endings(rules, [], blank, length)
+}
