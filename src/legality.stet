@@ -26,6 +26,19 @@ pub spec fn endings(rules: Rules, row: [Dot], left: Int) -> Int {
   endings(rules, row + [Dot.light], left - 1) + endings(rules, row + [Dot.dark], left - 1)
 }
 
+// The number of legal patterns of the row's length that come before it in dictionary order.
+pub spec fn rank_of(rules: Rules, row: [Dot]) -> Int { patterns_before(rules, row, row.size) }
+
+// The number of legal patterns of this length that come before all the rows with this beginning.
+pub spec fn patterns_before(rules: Rules, row: [Dot], length: Int) -> Int {
+  claim result >= 0
+
+  last = row.last() else return 0
+  earlier = row[..row.size - 1]
+  passed = if last is :dark { endings(rules, earlier + [Dot.light], length - row.size) } else { 0 }
+  patterns_before(rules, earlier, length) + passed
+}
+
 // No rule is broken yet, though the marker and the last bar or space may be unfinished.
 pub spec fn is_legal_so_far(rules: Rules, row: [Dot]) -> Bool {
   (every at in 0..min(row.size, rules.marker.size) { row[at] == rules.marker[at] })

@@ -5,7 +5,16 @@
 // stored, and never the patterns (Cover, "Enumerative source encoding", 1973).
 import big { Nat }
 import ./dots { Dot }
-import ./scanner { Scanner, State, blank }
+import ./legality {
+  endings, is_first_fault, is_legal, is_legal_so_far, pattern_count, patterns_before, rank_of,
+}
+import ./rules { Rules }
+import ./scanner {
+  Scanner, State, beginning_is_legal, blank, describes, ending_is_right, state_after, step_is_right,
+  ways, ways_are_endings, ways_count_patterns,
+}
+
+part proofs/ranking
 
 // For each state that a row can be in with some number of dots left, the legal ways to finish it.
 type Layer = Map<State, Nat>
@@ -15,11 +24,18 @@ pub type Ranking {
   pub readonly length: Size,
   layers: List<Layer>,  // indexed by the number of dots left
 }
+  claim @layers.size == @length + 1 and @layers[@length].has(blank)
+  claim are_layers(@scanner.rules, @layers)
 
 pub fn Ranking.new(scanner: Scanner, length: Size) -> Ranking {
+  claim result.scanner == scanner and result.length == length
+
   reached = reachable_states(scanner, length)
   var layers: List<Layer> = [last_layer(scanner, reached[length])]
   for left in 0..length {
+    invariant layers.size == left + 1 and are_layers(scanner.rules, layers)
+    invariant every state in reached[length - left] { layers[left].has(state) }
+
     layers.push(layer_before(scanner, reached[length - left - 1], layers[left]))
   }
 
@@ -28,12 +44,19 @@ pub fn Ranking.new(scanner: Scanner, length: Size) -> Ranking {
 
 // Returns the states that rows can be in after each number of dots, from 0 to `length`.
 fn reachable_states(scanner: Scanner, length: Size) -> List<List<State>> {
+  claim result.size == length + 1 and result[0] == [blank]
+  claim every size in 0..length {
+    has_successors(scanner.rules, result[size], result[size + 1])
+  }
+
   var reached: List<List<State>> = [[blank]]
   for size in 0..length { reached.push(next_states(scanner, reached[size])) }
   reached
 }
 
 fn next_states(scanner: Scanner, states: [State]) -> List<State> {
+  claim has_successors(scanner.rules, states, result)
+
   var found = Set<State>()
   for state in states {
     if scanner.step(state, :light) is some(next) { found.add(next) }
@@ -44,6 +67,9 @@ fn next_states(scanner: Scanner, states: [State]) -> List<State> {
 }
 
 fn last_layer(scanner: Scanner, states: [State]) -> Layer {
+  claim has_right_counts(scanner.rules, result, 0)
+  claim every state in states { result.has(state) }
+
   var layer = Layer()
   for state in states {
     layer[state] = if scanner.can_end(state) { Nat.from_u64(1) } else { Nat.zero() }
@@ -53,6 +79,15 @@ fn last_layer(scanner: Scanner, states: [State]) -> Layer {
 }
 
 fn layer_before(scanner: Scanner, states: [State], later: Layer) -> Layer {
+  claim every left: Size {
+    if has_right_counts(scanner.rules, later, left) {
+      has_right_counts(scanner.rules, result, left + 1)
+    }
+  }
+
+  claim every state in states { result.has(state) }
+  claim every state, _ in result { states.has(state) }
+
   var layer = Layer()
   for state in states {
     by_light = ways_from(later, scanner.step(state, :light))
@@ -68,34 +103,71 @@ fn ways_from(layer: Layer, reached: State?) -> Nat {
   layer[state]
 }
 
+// Returns the number of ways to finish from this state with a light dot and then `left` more.
+fn Ranking.ways_after_light(self, state: State, left: Size) -> Nat {
+  proved require left < @length
+    and @layers[left + 1].has(state)
+    and state.overlap < @scanner.rules.marker.size
+  claim result.value() == ways(@scanner.rules, state_after(@scanner.rules, state, :light), left)
+  claim never panics
+
+  prove leads_into(@scanner.rules, state, @layers[left])
+  prove has_right_counts(@scanner.rules, @layers[left], left)
+  ways_from(@layers[left], @scanner.step(state, :light))
+}
+
 // Returns the pattern with this rank, or none if there aren't that many.
 pub fn Ranking.pattern(self, rank: Nat) -> List<Dot>? {
+  claim (result is none) == (rank.value() >= pattern_count(@scanner.rules, @length))
+  claim if result is some(row) {
+    row.size == @length
+      and is_legal(@scanner.rules, row)
+      and rank_of(@scanner.rules, row) == rank.value()
+  }
+
+  claim never panics
+
+  proof ways_count_patterns(@scanner.rules, @length)
   if rank.compare(@layers[@length][blank]) >= 0 { return none }
   var row = List<Dot>(), state = blank, to_skip = copy rank
   for left in reverse 0..@length {
+    invariant row.size == @length - left and describes(@scanner.rules, row, state)
+    invariant @layers[left].has(state) and to_skip.value() < ways(@scanner.rules, state, left)
+    invariant patterns_before(@scanner.rules, row, @length) + to_skip.value() == rank.value()
+
     var dot = Dot.light
-    if to_skip.checked_sub(ways_from(@layers[left], @scanner.step(state, :light))) is some(rest) {
+    if to_skip.checked_sub(@ways_after_light(state, left)) is some(rest) {
       to_skip = rest
       dot = :dark
     }
 
+    prove to_skip.value() < ways(@scanner.rules, state_after(@scanner.rules, state, dot), left)
+    proof one_more_dot(@scanner.rules, row, state, dot, @length)
     row.push(dot)
     state = @scanner.step(state, dot) else panic("a dot that has patterns after it is legal")
   }
 
+  proof ending_is_right(@scanner.rules, row, state)
   row
 }
 
 // Returns the rank of a row of the right length. Fails with its first Fault if it's illegal.
 pub fn Ranking.rank(self, row: [Dot]) -> Nat {
   require row.size == @length
+  claim succeeds == is_legal(@scanner.rules, row)
+  claim if succeeds { result.value() == rank_of(@scanner.rules, row) }
+  claim if fails fault { is_first_fault(@scanner.rules, row, fault) }
 
   @scanner.check(row)
   var rank = Nat.zero(), state = blank
   for at, dot in row {
-    if dot is :dark {
-      rank = rank.add(ways_from(@layers[@length - at - 1], @scanner.step(state, :light)))
-    }
+    invariant describes(@scanner.rules, row[..at], state) and @layers[@length - at].has(state)
+    invariant rank.value() == patterns_before(@scanner.rules, row[..at], @length)
+
+    prove row[..at + 1] == row[..at] + [dot]
+    proof one_more_dot(@scanner.rules, row[..at], state, dot, @length)
+    proof beginning_is_legal(@scanner.rules, row, at + 1)
+    if dot is :dark { rank = rank.add(@ways_after_light(state, @length - at - 1)) }
 
     state = @scanner.step(state, dot) else panic("the row has been checked")
   }

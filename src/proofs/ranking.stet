@@ -1,0 +1,93 @@
+part of ranking
+
+// The layer's counts are right for this many dots left.
+spec fn has_right_counts(rules: Rules, layer: Layer, left: Int) -> Bool {
+  every state, count in layer { count.value() == ways(rules, state, left) }
+}
+
+// Whichever dot comes after this state, the later layer has a count for it.
+spec fn leads_into(rules: Rules, state: State, later: Layer) -> Bool {
+  (if state_after(rules, state, :light) is some(next) { later.has(next) })
+    and (if state_after(rules, state, :dark) is some(next) { later.has(next) })
+}
+
+spec fn are_layers(rules: Rules, layers: [Layer]) -> Bool {
+  (every left, layer in layers { has_right_counts(rules, layer, left) })
+    and every left in 1..layers.size {
+      every state, _ in layers[left] { leads_into(rules, state, layers[left - 1]) }
+    }
+}
+
+spec fn has_successors(rules: Rules, states: [State], later: [State]) -> Bool {
+  every state in states {
+    (if state_after(rules, state, :light) is some(next) { later.has(next) })
+      and (if state_after(rules, state, :dark) is some(next) { later.has(next) })
+  }
+}
+
+// What one more dot does to the state and to the rank.
+proof fn one_more_dot(rules: Rules, row: [Dot], state: State, dot: Dot, length: Int) {
+  require describes(rules, row, state)
+  claim if state_after(rules, state, dot) is some(next) {
+    describes(rules, row + [dot], next)
+  } else {
+    not is_legal_so_far(rules, row + [dot])
+  }
+
+  claim patterns_before(rules, row + [dot], length)
+    == patterns_before(rules, row, length)
+      + if dot is :dark {
+        ways(rules, state_after(rules, state, :light), length - row.size - 1)
+      } else {
+        0
+      }
+
+  step_is_right(rules, row, state, dot)
+  step_is_right(rules, row, state, :light)
+  ways_are_endings(
+    rules,
+    row + [Dot.light],
+    state_after(rules, state, :light),
+    length - row.size - 1,
+  )
+  prove (row + [dot])[..row.size] == row
+}
+
+// The patterns that share a beginning have consecutive ranks.
+proof fn rank_lies_in_block(rules: Rules, row: [Dot], size: Int) {
+  require is_legal(rules, row), 0 <= size <= row.size
+  claim 0
+    <= rank_of(rules, row) - patterns_before(rules, row[..size], row.size)
+    < endings(rules, row[..size], row.size - size)
+  decreases row.size - size
+
+  if size == row.size {
+    prove row[..size] == row
+  } else {
+    rank_lies_in_block(rules, row, size + 1)
+    prove row[..size + 1] == row[..size] + [row[size]]
+    prove row[..size + 1][..size] == row[..size]
+  }
+}
+
+proof fn equal_ranks_begin_alike(rules: Rules, a: [Dot], b: [Dot], size: Int) {
+  require is_legal(rules, a), is_legal(rules, b), 0 <= size <= a.size, a.size == b.size
+  require rank_of(rules, a) == rank_of(rules, b)
+  claim a[..size] == b[..size]
+  decreases size
+
+  if size == 0 { return }
+  equal_ranks_begin_alike(rules, a, b, size - 1)
+  rank_lies_in_block(rules, a, size)
+  rank_lies_in_block(rules, b, size)
+  prove a[..size] == a[..size - 1] + [a[size - 1]] and a[..size][..size - 1] == a[..size - 1]
+  prove b[..size] == a[..size - 1] + [b[size - 1]] and b[..size][..size - 1] == a[..size - 1]
+}
+
+// No two patterns of one length have the same rank.
+pub proof fn ranks_are_distinct(rules: Rules, a: [Dot], b: [Dot]) {
+  require is_legal(rules, a), is_legal(rules, b), a.size == b.size
+  claim if rank_of(rules, a) == rank_of(rules, b) { a == b }
+
+  if rank_of(rules, a) == rank_of(rules, b) { equal_ranks_begin_alike(rules, a, b, a.size) }
+}
