@@ -3,21 +3,62 @@
 import big { Nat }
 import ./census
 import ./dots { Dot }
-import ./ranking { Ranking }
-import ./rules { Fault }
+import ./legality { is_first_fault, is_legal, pattern_count, rank_of }
+import ./ranking { Ranking, ranks_are_distinct }
+import ./rules { Fault, Rules }
 import ./scanner { Scanner }
 import ./serials { Serials }
 
 pub type Codebook { pub readonly serials: Serials, pub readonly ranking: Ranking }
+  // The length has a pattern for every serial, and no shorter length has.
+  claim has_room(@ranking.scanner.rules, @ranking.length, @serials)
+  claim every shorter in 0..@ranking.length {
+    not has_room(@ranking.scanner.rules, shorter, @serials)
+  }
+
+spec fn has_room(rules: Rules, length: Int, serials: Serials) -> Bool {
+  pattern_count(rules, length) > serials.last.value() - serials.first.value()
+}
+
+spec fn Codebook.has_serial(self, serial: Int) -> Bool {
+  @serials.first.value() <= serial <= @serials.last.value()
+}
+
+spec fn Codebook.is_pattern(self, row: [Dot]) -> Bool {
+  row.size == @ranking.length and is_legal(@ranking.scanner.rules, row)
+}
+
+spec fn Codebook.serial_of(self, row: [Dot]) -> Int {
+  @serials.first.value() + rank_of(@ranking.scanner.rules, row)
+}
+
+spec fn Codebook.parts_from_last_at(self, row: [Dot], at: Size) -> Bool {
+  @encode(@serials.last) is some(last)
+    and at < min(row.size, last.size)
+    and row[at] != last[at]
+    and every earlier in 0..at { row[earlier] == last[earlier] }
+}
 
 // Fails with TooFew if no length has enough patterns.
 pub fn Codebook.new(scanner: Scanner, serials: Serials) -> Codebook {
+  claim if succeeds {
+    result.ranking.scanner == scanner and result.serials == serials
+  }
+
+  claim if fails {
+    every length: Size { not has_room(scanner.rules, length, serials) }
+  }
+
   length = census.shortest(scanner, serials.count()).length
   Codebook { serials, ranking: Ranking(scanner, length) }
 }
 
 // Returns none for a serial that's outside the range.
 pub fn Codebook.encode(self, serial: Nat) -> List<Dot>? {
+  claim (result is not none) == @has_serial(serial.value())
+  claim if result is some(row) { @is_pattern(row) and @serial_of(row) == serial.value() }
+  claim never panics
+
   if serial.compare(@serials.last) > 0 { return none }
   rank = try serial.checked_sub(@serials.first)
   @ranking.pattern(rank) else panic("the length has a pattern for each serial")
@@ -31,6 +72,19 @@ pub type Misread =
   | unused(at: Size)  // It's legal, but from this dot on it's past the last serial's pattern.
 
 pub fn Codebook.decode(self, row: [Dot]) -> Nat {
+  claim succeeds == (@is_pattern(row) and @has_serial(@serial_of(row)))
+  claim if succeeds { result.value() == @serial_of(row) }
+  claim if fails misread {
+    match misread {
+      :illegal(fault) => is_first_fault(@ranking.scanner.rules, row, fault)
+      :too_short(at) => at == row.size < @ranking.length
+      :too_long(at) => at == @ranking.length < row.size
+      :unused(at) => @is_pattern(row) and @parts_from_last_at(row, at)
+    }
+  }
+
+  claim never panics
+
   if row.size != @ranking.length { fail @misread_at_wrong_length(row) }
   rank = @ranking.rank(row) catch fault { fail Misread.illegal(fault) }
   serial = @serials.first.add(rank)
@@ -51,11 +105,16 @@ fn Codebook.misread_at_wrong_length(self, row: [Dot]) -> Misread {
 
 // Returns the index at which an unused pattern first differs from the last serial's.
 fn Codebook.parting_from_last(self, row: [Dot]) -> Size {
+  proved require @is_pattern(row) and not @has_serial(@serial_of(row))
+  claim @parts_from_last_at(row, result)
+  claim never panics
+
   last = @encode(@serials.last) else panic("the last serial is in the range")
   for at, dot in last {
     if row[at] != dot { return at }
   }
 
+  prove row == last
   panic("an unused pattern isn't the last serial's")
 }
 
@@ -66,5 +125,24 @@ pub fn Codebook.explain(self, misread: Misread) -> Text {
     :too_short(at) => "dot {at + 1}: the row ends too soon, since the length is {@ranking.length}"
     :too_long(at) => "dot {at + 1}: the row goes on too long, since the length is {@ranking.length}"
     :unused(at) => "dot {at + 1}: the pattern is legal, but lies beyond serial {@serials.last}"
+  }
+}
+
+// Every serial in the range becomes a legal pattern, whose text decodes to the same number.
+pub proof fn serials_come_back(book: Codebook, serial: Nat) {
+  require book.has_serial(serial.value())
+  claim book.encode(serial) is some(row)
+    and is_legal(book.ranking.scanner.rules, row)
+    and book.decode(dots.parse(dots.format(row))).value() == serial.value()
+}
+
+// The only row that decodes to a serial is the one that's printed for it.
+pub proof fn nothing_else_decodes(book: Codebook, row: [Dot], serial: Nat) {
+  claim if book.decode(row) returns decoded and decoded.value() == serial.value() {
+    book.encode(serial) is some(printed) and printed == row
+  }
+
+  if book.encode(serial) is some(printed) and book.is_pattern(row) {
+    ranks_are_distinct(book.ranking.scanner.rules, row, printed)
   }
 }

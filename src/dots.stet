@@ -5,7 +5,19 @@ pub type Dot = light | dark
 // The character at this index of the text isn't 0 or 1.
 pub data NotADot { at: Size }
 
+spec fn spells(text: [u8], row: [Dot]) -> Bool {
+  text.size == row.size and every at, dot in row {
+    text[at] == if dot is :dark { '1' } else { '0' }
+  }
+}
+
 pub fn parse(text: [u8]) -> List<Dot> {
+  claim succeeds == every byte in text { byte is '0' | '1' }
+  claim if succeeds { spells(text, result) }
+  claim if fails bad {
+    text.find_where(byte => byte != '0' and byte != '1') == bad.at
+  }
+
   var row = List<Dot>()
   for at, byte in text {
     match byte {
@@ -19,6 +31,8 @@ pub fn parse(text: [u8]) -> List<Dot> {
 }
 
 pub fn format(row: [Dot]) -> Text {
+  claim spells(result.bytes, row)
+
   var text = ""
   for dot in row {
     text.push(if dot is :dark { '1' } else { '0' })

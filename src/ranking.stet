@@ -157,6 +157,7 @@ pub fn Ranking.rank(self, row: [Dot]) -> Nat {
   claim succeeds == is_legal(@scanner.rules, row)
   claim if succeeds { result.value() == rank_of(@scanner.rules, row) }
   claim if fails fault { is_first_fault(@scanner.rules, row, fault) }
+  claim never panics
 
   @scanner.check(row)
   var rank = Nat.zero(), state = blank

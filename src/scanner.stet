@@ -25,7 +25,11 @@ pub const blank = State { marker_read: 0, overlap: 0, dot: :light, width: 0, ink
 pub type Scanner { pub readonly rules: Rules, finder: Finder }
   claim @finder.marker == @rules.marker
 
-pub fn Scanner.new(rules: Rules) -> Scanner { Scanner { rules, finder: Finder(rules.marker) } }
+pub fn Scanner.new(rules: Rules) -> Scanner {
+  claim result.rules == rules
+
+  Scanner { rules, finder: Finder(rules.marker) }
+}
 
 fn Scanner.next_overlap(self, state: State, dot: Dot) -> Size {
   if state.marker_read == 0 { 0 } else { @finder.advance(state.overlap, dot) }
@@ -94,6 +98,8 @@ pub fn Scanner.scan(self, row: [Dot]) -> State {
   claim if fails fault {
     is_first_fault(@rules, row, fault) and not is_legal_so_far(@rules, row)
   }
+
+  claim never panics
 
   var state = blank
   for at, dot in row {

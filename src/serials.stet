@@ -24,6 +24,8 @@ pub fn parse_serial(text: Str) -> Nat? { Nat.parse_decimal(text, system.no_limit
 
 // Returns how many serial numbers there are.
 pub fn Serials.count(self) -> Nat {
+  claim result.value() == @last.value() - @first.value() + 1
+
   span = @last.checked_sub(@first) else panic("a range's ends are in order")
   span.add(Nat.from_u64(1))
 }
