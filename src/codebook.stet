@@ -114,7 +114,6 @@ fn Codebook.parting_from_last(self, row: [Dot]) -> Size {
     if row[at] != dot { return at }
   }
 
-  prove row == last
   panic("an unused pattern isn't the last serial's")
 }
 

@@ -103,14 +103,13 @@ pub fn Scanner.scan(self, row: [Dot]) -> State {
 
   var state = blank
   for at, dot in row {
+    // The state sums up the dots so far, which have broken no rule.
     invariant describes(@rules, row[..at], state)
 
     prove row[..at + 1] == row[..at] + [dot]
     proof step_is_right(@rules, row[..at], state, dot)
     proof overlap_finds_marker(@rules, row[..at], state, dot)
-    prove if is_legal_so_far(@rules, row) { is_legal_so_far(@rules, row[..at + 1]) } by {
-      beginning_is_legal(@rules, row, at + 1)
-    }
+    prove if is_legal_so_far(@rules, row) { is_legal_so_far(@rules, row[..at + 1]) }
 
     proof if at > 0 { beginning_is_legal(@rules, row[..at], at - 1) }
     if @problem_with(state, dot) is some(problem) { fail @locate(problem, state, at) }
@@ -130,7 +129,5 @@ pub fn Scanner.check(self, row: [Dot]) {
   }
 
   state = @scan(row)
-  proof ending_is_right(@rules, row, state)
-  proof beginning_is_legal(@rules, row, max(row.size - 1, 0))
   if @problem_at_end(state) is some(problem) { fail @locate(problem, state, row.size) }
 }

@@ -35,7 +35,6 @@ pub proof fn overlap_is_enough(row: [Dot], dot: Dot, marker: [Dot]) {
   of_row = overlap_of(row + [dot], marker)
   of_kept = overlap_of(kept + [dot], marker)
   if of_row > 0 { part_after_dot(row, dot, marker, of_row) }
-  prove of_row <= kept.size + 1
   part_of_tail(row + [dot], kept + [dot], marker, of_row)
   part_of_tail(row + [dot], kept + [dot], marker, of_kept)
 }
@@ -54,12 +53,6 @@ proof fn successors_of_part(marker: [Dot], size: Int, dot: Dot) {
       == overlap_of(marker[..overlap_of(marker[1..size], marker)] + [dot], marker)
   }
 
-  row = marker[..size] + [dot]
   part_after_dot(marker[..size], dot, marker, size + 1)
-  if size > 0 {
-    tail = marker[1..size] + [dot]
-    overlap_is_enough(marker[1..size], dot, marker)
-    part_of_tail(row, tail, marker, overlap_of(tail, marker))
-    if dot != marker[size] { part_of_tail(row, tail, marker, overlap_of(row, marker)) }
-  }
+  if size > 0 { overlap_is_enough(marker[1..size], dot, marker) }
 }

@@ -43,6 +43,8 @@ proof fn one_more_dot(rules: Rules, row: [Dot], state: State, dot: Dot, length: 
       }
 
   step_is_right(rules, row, state, dot)
+
+  // The patterns that a dark dot passes over are those with a light one in its place.
   step_is_right(rules, row, state, :light)
   ways_are_endings(
     rules,
@@ -50,7 +52,6 @@ proof fn one_more_dot(rules: Rules, row: [Dot], state: State, dot: Dot, length: 
     state_after(rules, state, :light),
     length - row.size - 1,
   )
-  prove (row + [dot])[..row.size] == row
 }
 
 // The patterns that share a beginning have consecutive ranks.
@@ -61,13 +62,7 @@ proof fn rank_lies_in_block(rules: Rules, row: [Dot], size: Int) {
     < endings(rules, row[..size], row.size - size)
   decreases row.size - size
 
-  if size == row.size {
-    prove row[..size] == row
-  } else {
-    rank_lies_in_block(rules, row, size + 1)
-    prove row[..size + 1] == row[..size] + [row[size]]
-    prove row[..size + 1][..size] == row[..size]
-  }
+  if size < row.size { rank_lies_in_block(rules, row, size + 1) }
 }
 
 proof fn equal_ranks_begin_alike(rules: Rules, a: [Dot], b: [Dot], size: Int) {
@@ -80,8 +75,6 @@ proof fn equal_ranks_begin_alike(rules: Rules, a: [Dot], b: [Dot], size: Int) {
   equal_ranks_begin_alike(rules, a, b, size - 1)
   rank_lies_in_block(rules, a, size)
   rank_lies_in_block(rules, b, size)
-  prove a[..size] == a[..size - 1] + [a[size - 1]] and a[..size][..size - 1] == a[..size - 1]
-  prove b[..size] == a[..size - 1] + [b[size - 1]] and b[..size][..size - 1] == a[..size - 1]
 }
 
 // No two patterns of one length have the same rank.

@@ -51,23 +51,6 @@ pub proof fn beginning_is_legal(rules: Rules, row: [Dot], size: Int) {
   require 0 <= size <= row.size
   require is_legal_so_far(rules, row) or is_legal(rules, row)
   claim is_legal_so_far(rules, row[..size])
-
-  head = row[..size]
-  prove every at in 1..size {
-    if has_marker_at(rules, head, at) { has_marker_at(rules, row, at) }
-  }
-
-  prove every end in 0..size + 1 {
-    every start in 0..end {
-      if is_solid(head, start, end) { is_solid(row, start, end) }
-    }
-  }
-
-  prove every end in 0..size {
-    every start in 0..end {
-      if is_run(head, start, end) { is_run(row, start, end) }
-    }
-  }
 }
 
 // The overlap reaches the marker's size just when the new dot completes a later marker.
@@ -78,13 +61,7 @@ proof fn overlap_finds_marker(rules: Rules, row: [Dot], state: State, dot: Dot) 
     == (row.size >= rules.marker.size
       and has_marker_at(rules, row + [dot], row.size + 1 - rules.marker.size))
 
-  if row.size > 0 {
-    prove (row + [dot])[1..] == row[1..] + [dot]
-    overlap_is_enough(row[1..], dot, rules.marker)
-  }
-
-  prove (overlap_after(rules, state, dot) == rules.marker.size)
-    == ends_with_part((row + [dot])[1..], rules.marker, rules.marker.size)
+  if row.size > 0 { overlap_is_enough(row[1..], dot, rules.marker) }
 }
 
 proof fn accepted_dot_is_legal(rules: Rules, row: [Dot], state: State, dot: Dot, next: State) {
@@ -97,7 +74,6 @@ proof fn accepted_dot_is_legal(rules: Rules, row: [Dot], state: State, dot: Dot,
     if has_marker_at(rules, longer, at) { has_marker_at(rules, row, at) }
   }
 
-  prove has_no_later_marker(rules, longer)
   prove is_run(longer, longer.size - next.width, longer.size)
   prove every end in 0..longer.size {
     every start in 0..end {
@@ -111,23 +87,7 @@ proof fn accepted_dot_is_legal(rules: Rules, row: [Dot], state: State, dot: Dot,
     }
   }
 
-  prove has_nothing_too_wide(rules, longer)
-  prove every end in 0..longer.size {
-    every start in 0..end {
-      if is_run(longer, start, end) { is_run(row, start, end) }
-    }
-  }
-
-  only_one_last_run(row, row.size - state.width)
   prove has_nothing_too_thin(rules, longer, longer.size)
-}
-
-proof fn only_one_last_run(row: [Dot], start: Int) {
-  claim if is_run(row, start, row.size) {
-    every other in 0..row.size {
-      if is_run(row, other, row.size) { other == start }
-    }
-  }
 }
 
 proof fn refused_dot_is_illegal(rules: Rules, row: [Dot], state: State, dot: Dot) {
@@ -164,8 +124,6 @@ pub proof fn step_is_right(rules: Rules, row: [Dot], state: State, dot: Dot) {
 pub proof fn ending_is_right(rules: Rules, row: [Dot], state: State) {
   require describes(rules, row, state)
   claim is_legal(rules, row) == is_final(rules, state)
-
-  only_one_last_run(row, row.size - state.width)
 }
 
 // The number of ways to finish from a state with exactly `left` more dots. None is a broken row.
@@ -187,14 +145,7 @@ proof fn broken_row_has_no_endings(rules: Rules, row: [Dot], left: Int) {
   claim endings(rules, row, left) == 0
   decreases left
 
-  prove row[..row.size] == row
-
-  if is_legal(rules, row) { beginning_is_legal(rules, row, row.size) }
   if left <= 0 { return }
-  prove every dot: Dot { not is_legal_so_far(rules, row + [dot]) } by {
-    prove (row + [dot])[..row.size] == row
-    if is_legal_so_far(rules, row + [dot]) { beginning_is_legal(rules, row + [dot], row.size) }
-  }
 
   broken_row_has_no_endings(rules, row + [Dot.light], left - 1)
   broken_row_has_no_endings(rules, row + [Dot.dark], left - 1)
@@ -212,8 +163,9 @@ pub proof fn ways_are_endings(rules: Rules, row: [Dot], reached: State?, left: I
   decreases left
 
   if reached is some(state) {
-    ending_is_right(rules, row, state)
     if left <= 0 { return }
+
+    // Each dot leads to a state that describes the longer row, or else breaks a rule.
     step_is_right(rules, row, state, :light)
     step_is_right(rules, row, state, :dark)
     ways_are_endings(rules, row + [Dot.light], state_after(rules, state, :light), left - 1)
