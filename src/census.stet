@@ -6,7 +6,7 @@ import ./scanner { Scanner, State, blank, ways, ways_count_patterns }
 
 // How many rows of one length reach each state without breaking a rule.
 pub type Census { pub readonly scanner: Scanner, pub readonly length: Size, rows: Map<State, Nat> }
-  // Every pattern of this length or more begins with one of these rows.
+  // Finishing these rows in every legal way gives the count at any length from here on.
   claim every total: Size {
     if total >= @length {
       finished(@scanner.rules, @rows.entry_list(), total - @length)

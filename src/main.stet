@@ -103,7 +103,7 @@ fn print_count(census: Census) { Console.print("{census.length} {census.count()}
 
 fn no_room(serials: Serials, too_few: TooFew) -> Failure {
   :rejected(
-    "the range has {serials.count()} serials, and no length has more than {too_few.most} patterns"
+    "too few patterns: the range needs {serials.count()}, and no length has over {too_few.most}"
   )
 }
 

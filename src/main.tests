@@ -78,7 +78,7 @@ test "shortest prints the length and its count" with scenarios {
     expect stripes("shortest --serials 1-3") == printed("10 3\n")
     expect stripes("shortest --serials 0-3") == printed("11 4\n")
     expect stripes("shortest --serials 1-1000")
-      == rejected("the range has 1000 serials, and no length has more than 42 patterns")
+      == rejected("too few patterns: the range needs 1000, and no length has over 42")
   })
 }
 
@@ -104,20 +104,20 @@ test "encode rejects what isn't a serial in the range" with scenarios {
       == rejected("line 1: expected a serial number from 7 to 10")
 
     expect stripes("encode --serials 1-43 1")
-      == rejected("the range has 43 serials, and no length has more than 42 patterns")
+      == rejected("too few patterns: the range needs 43, and no length has over 42")
   })
 }
 
 // Serials 1 to 6 take six of the eight patterns of length 14, and the last is 11110011001111.
-table Undecodable     | row: Str          | message: Str {
-  short               | "1111000110011"   | "dot 14: the row ends too soon, since the length is 14"
-  empty               | ""                | "dot 1: the row ends too soon, since the length is 14"
-  long                | "111100011001111" | "dot 15: the row goes on too long, since the length is 14"
-  broken_past_the_end | "111100011001110" | "dot 15: the row goes on too long, since the length is 14"
-  dot_lost            | "1111000100111"   | "dot 8: the bar is thinner than 2 dots"
-  thin_at_the_end     | "11110001100110"  | "dot 14: the space is thinner than 2 dots"
-  unused              | "11110011100111"  | "dot 9: the pattern is legal, but lies beyond serial 6"
-  not_a_dot           | "11110 01100111"  | "dot 6: expected 0 or 1"
+table Undecodable     | row: Str           | message: Str {
+  short               | "1111000110011"    | "dot 14: the row ends too soon, since the length is 14"
+  empty               | ""                 | "dot 1: the row ends too soon, since the length is 14"
+  long                | "111100011001111"  | "dot 15: the row goes on too long, since the length is 14"
+  broken_past_the_end | "1111000110011111" | "dot 15: the row goes on too long, since the length is 14"
+  dot_lost            | "1111000100111"    | "dot 8: the bar is thinner than 2 dots"
+  thin_at_the_end     | "11110001100110"   | "dot 14: the space is thinner than 2 dots"
+  unused              | "11110011100111"   | "dot 9: the pattern is legal, but lies beyond serial 6"
+  not_a_dot           | "11110 01100111"   | "dot 6: expected 0 or 1"
 }
 
 test "decode rejects a row with the position at fault" with scenarios {
@@ -126,5 +126,16 @@ test "decode rejects a row with the position at fault" with scenarios {
       expect stripes("decode --serials 1-6", input: "{case.row}\n")
         == rejected("line 1: {case.message}")
     }
+  })
+}
+
+test "a malformed option is refused before anything is printed" with scenarios {
+  with_tool(() => {
+    expect stripes("shortest --serials 9-1") == refused(
+      "--serials must be a range of whole numbers such as 0-9999, with FIRST <= LAST (see --help)"
+    )
+    expect run_command("check --bars 0-2 --spaces 1 --ink 3 --marker 1") == refused(
+      "--bars must be a width in dots or a range such as 2-4, with 1 <= MIN <= MAX (see --help)"
+    )
   })
 }
