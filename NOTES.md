@@ -18,3 +18,19 @@
 5. The chosen length has enough patterns for my range, and no shorter length has.
 6. A row is never decoded unless it's the pattern of a serial in my range.
 7. An illegal row is rejected with the position at fault.
+
+## Other rules
+- Serials take the patterns in dictionary order, with light before dark, starting from the range's
+  first. Sheets that are already printed depend on this order.
+- All four rules have to be given. A single width, as in `--bars 3`, means exactly that width.
+- A marker is refused unless it's legal so far. Its last bar or space may be too thin by itself,
+  since the dots after it can widen it.
+- A serial is decimal digits only, and may have leading zeros. It's printed without them.
+- A line may end in LF or CR LF. Blank lines and surrounding spaces are rejected, and not skipped.
+- One fault is reported for a row. A character that isn't a dot comes first. Otherwise it's the
+  first that shows when reading from the left, and a missing marker comes before any other there.
+- A thin bar or space is named whole, a wide one up to its first dot too many, and the ink budget by
+  the first dark dot over it. A short row is at fault at its first missing dot, and a long one at
+  its first extra dot.
+- A legal pattern that the range doesn't use is rejected, at the dot where it first differs from
+  the last serial's pattern.
