@@ -9,6 +9,9 @@
 - **What happens at the edges?** The first and last bar or space obey the limits like any other, and
   a pattern may end in either. The paper around it isn't part of it, so a reader has to know the
   length, and the marker isn't looked for across an edge or backward.
+- **What's wrong with a short row that stops inside the marker, or in a bar or space that's still
+  too thin?** `decode` says that it ends too soon, since more dots could mend it. `check` knows no
+  length, so it reports the missing marker, at the same dot, or the thin bar or space.
 
 ## Rules that must always hold
 1. Every serial number in my range gets a pattern, and that pattern decodes to the same number.
@@ -28,7 +31,10 @@
 - A serial is decimal digits only, and may have leading zeros. It's printed without them.
 - A line may end in LF or CR LF. Blank lines and surrounding spaces are rejected, and not skipped.
 - One fault is reported for a row. A character that isn't a dot comes first. Otherwise it's the
-  first that shows when reading from the left, and a missing marker comes before any other there.
+  first that shows when reading from the left. A thin bar or space shows at the dot after it, or
+  where the row ends.
+- Of faults that show at one dot, the order is: a missing marker, a thin bar or space, a dot past
+  the length, a wide bar or space, too much ink, and a second marker.
 - A thin bar or space is named whole, a wide one up to its first dot too many, and the ink budget by
   the first dark dot over it. A short row is at fault at its first missing dot, and a long one at
   its first extra dot.

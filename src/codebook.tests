@@ -1,9 +1,35 @@
-import ./model { all_rows, models, row_of }
+import ./model { Model, all_rows, models, row_of }
 import ./rules { Rules, Widths }
 
 fn nat(number: Int) -> Nat { Nat.from_u64(u64(number)) }
 
-test "of all short rows, just the first patterns of the shortest length are decoded" {
+fn misread_of(book: Codebook, row: Str) -> Misread? {
+  _ = book.decode(row_of(row)) catch misread { return misread }
+  none
+}
+
+// Why a row that has no serial is rejected, given the last serial's pattern.
+fn expected_misread(model: Model, last: Str, row: Str) -> Misread {
+  length = last.size
+  if row.size == length {
+    if model.fault(row) is some(fault) { return :illegal(fault) }
+    var shared: Size = 0
+    while row[shared] == last[shared] { shared += 1 }
+    return :unused(shared)
+  }
+
+  if model.fault_so_far(row.first_bytes(length)) is some(fault) { return :illegal(fault) }
+  if row.size < length { return :too_short(row.size) }
+
+  // The first extra dot can show that the bar or space before it was too thin.
+  if model.fault_so_far(row[..length + 1]) is some(fault) and fault.problem is :too_thin(_) {
+    return :illegal(fault)
+  }
+
+  :too_long(length)
+}
+
+test "just the first patterns of the shortest length decode, and other rows have the model's fault" {
   for model in models() {
     by_length = List.filled_by(10, length => model.patterns(length))
     for count in [1, 2, 7] {
@@ -11,13 +37,13 @@ test "of all short rows, just the first patterns of the shortest length are deco
       used = by_length[length][..count]
       book = Codebook(Scanner(model.rules()), Serials { first: nat(50), last: nat(49 + count) })
       expect book.encode(nat(49)) is none and book.encode(nat(50 + count)) is none
-      for size in 0..=length + 1 {
+      for size in 0..=length + 2 {
         for row in all_rows(size) {
           if used.find(row) is some(position) {
             expect book.encode(nat(50 + position)) == row_of(row)
             expect book.decode(row_of(row)) == nat(50 + position)
           } else {
-            expect book.decode(row_of(row)) fails _
+            expect misread_of(book, row) == expected_misread(model, used[count - 1], row)
           }
         }
       }

@@ -1,7 +1,7 @@
 // A slow and obvious version of the rules, written from SPEC.md. It works on text, and calls
 // nothing of the program's.
 import ./dots { Dot }
-import ./rules { Rules, Widths }
+import ./rules { Fault, Rules, Widths }
 
 type Thinnest = Int where 1 <= it <= 3
 type Slack = Int where 0 <= it <= 4
@@ -38,6 +38,64 @@ pub fn Model.is_legal(self, row: Str) -> Bool {
     and row.count("1") <= @ink
     and bars.all(bar => 0 <= bar.size - @thinnest_bar <= @bar_slack)
     and spaces.all(space => 0 <= space.size - @thinnest_space <= @space_slack)
+}
+
+// The fault to report for a whole row.
+pub fn Model.fault(self, row: Str) -> Fault? {
+  if @fault_so_far(row) is some(fault) { return fault }
+  if row.size < @marker.size {
+    return Fault { problem: :marker_missing, start: row.size, end: row.size + 1 }
+  }
+
+  @thin_ending(row)
+}
+
+// The fault to report for a row that may go on.
+pub fn Model.fault_so_far(self, row: Str) -> Fault? {
+  for size in 1..=row.size {
+    if @faults_at_last_dot(row[..size]).first() is some(fault) { return fault }
+  }
+
+  none
+}
+
+// All the faults that the row's last dot shows, in the order that NOTES.md gives.
+fn Model.faults_at_last_dot(self, row: Str) -> List<Fault> {
+  (at, end) = (row.size - 1, row.size)
+  (dot, start) = last_run(row)
+  widest = if dot is :dark { @thinnest_bar + @bar_slack } else { @thinnest_space + @space_slack }
+
+  var faults = List<Fault>()
+  if at < @marker.size and row[at] != @marker[at] {
+    faults.push(Fault { problem: :marker_missing, start: at, end })
+  }
+
+  if start == at and @thin_ending(row[..at]) is some(fault) { faults.push(fault) }
+  if end - start > widest { faults.push(Fault { problem: :too_wide(dot), start, end }) }
+  if row.count("1") > @ink {
+    faults.push(Fault { problem: :too_much_ink, start: at, end })
+  }
+
+  if row[1..].ends_with(@marker) {
+    faults.push(Fault { problem: :marker_repeated, start: end - @marker.size, end })
+  }
+
+  faults
+}
+
+// The fault in the row's last bar or space, if that's too thin to end here.
+fn Model.thin_ending(self, row: Str) -> Fault? {
+  if row.is_empty() { return none }
+  (dot, start) = last_run(row)
+  thinnest = if dot is :dark { @thinnest_bar } else { @thinnest_space }
+  if row.size - start >= thinnest { return none }
+  Fault { problem: :too_thin(dot), start, end: row.size }
+}
+
+// Returns what the row's last bar or space is made of, and where it starts.
+fn last_run(row: Str) -> (Dot, Int) {
+  (dot, other) = if row.ends_with("1") { (Dot.dark, u8('0')) } else { (Dot.light, u8('1')) }
+  (dot, if row.bytes.find_last(other) is some(at) { at + 1 } else { 0 })
 }
 
 // Every row of this length, in order.

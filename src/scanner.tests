@@ -1,6 +1,11 @@
 import ./model { all_rows, models, row_of }
 import ./rules { Widths }
 
+fn Scanner.fault(self, row: Str) -> Fault? {
+  @check(row_of(row)) catch fault { return fault }
+  none
+}
+
 fn fault_in(row: Str) -> Fault? {
   scanner = Scanner(Rules {
     bars: Widths { min: 2, max: 4 },
@@ -9,8 +14,7 @@ fn fault_in(row: Str) -> Fault? {
     marker: row_of("111100"),
   })
 
-  scanner.check(row_of(row)) catch fault { return fault }
-  none
+  scanner.fault(row)
 }
 
 test "each kind of fault names its dots" {
@@ -30,12 +34,38 @@ test "of several faults, the first is reported" {
   expect fault_in("111100100001") == Fault { problem: :too_thin(:dark), start: 6, end: 7 }
 }
 
-test "a row passes exactly when the model calls it legal" {
+// The last dot of each row shows two faults. A space has to be 2 or 3 dots wide.
+table Tie          | widest_bar: Size | marker: Str | ink: Size | row: Str | reported: Problem {
+  missing_and_thin | 3                | "100"       | 9         | "101"    | :marker_missing
+  missing_and_wide | 2                | "110"       | 9         | "111"    | :marker_missing
+  missing_and_ink  | 3                | "110"       | 2         | "111"    | :marker_missing
+  thin_and_ink     | 3                | "11"        | 2         | "1101"   | :too_thin(:light)
+  thin_and_repeat  | 3                | "1"         | 9         | "101"    | :too_thin(:light)
+  wide_and_ink     | 2                | "001"       | 2         | "00111"  | :too_wide(:dark)
+  wide_and_repeat  | 2                | "11"        | 9         | "111"    | :too_wide(:dark)
+  ink_and_repeat   | 3                | "11"        | 2         | "111"    | :too_much_ink
+}
+
+test "of two faults that show at one dot, the same kind is always reported" {
+  for tie in Tie.all {
+    scanner = Scanner(Rules {
+      bars: Widths { min: 1, max: tie.widest_bar },
+      spaces: Widths { min: 2, max: 3 },
+      ink: tie.ink,
+      marker: row_of(tie.marker),
+    })
+
+    expect scanner.fault(tie.row)?.problem == tie.reported
+  }
+}
+
+test "a row passes exactly when the model calls it legal, or else has the model's fault" {
   for model in models() {
     scanner = Scanner(model.rules())
     for length in 0..=9 {
       for row in all_rows(length) {
         expect (scanner.check(row_of(row)) succeeds) == model.is_legal(row)
+        expect scanner.fault(row) == model.fault(row)
       }
     }
   }
