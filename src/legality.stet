@@ -1,7 +1,7 @@
 // What "legal" means. The claims in the other modules are stated in these terms, which look at a
 // whole row at once and share no code with the program. Nothing here runs.
 import ./dots { Dot }
-import ./rules { Fault, Rules, Widths }
+import ./rules { Fault, Problem, Rules, Widths }
 
 pub spec fn is_legal(rules: Rules, row: [Dot]) -> Bool {
   has_marker_at(rules, row, 0)
@@ -66,9 +66,34 @@ pub spec fn is_fault(rules: Rules, row: [Dot], fault: Fault) -> Bool {
   }
 }
 
-// It's a fault, and no rule is broken before its last dot.
+// It's a fault, no rule is broken before its last dot, and it goes before each of the row's others.
 pub spec fn is_first_fault(rules: Rules, row: [Dot], fault: Fault) -> Bool {
-  is_fault(rules, row, fault) and is_legal_so_far(rules, row[..fault.end - 1])
+  is_fault(rules, row, fault)
+    and is_legal_so_far(rules, row[..fault.end - 1])
+    and every other: Fault {
+      if is_fault(rules, row, other) { other == fault or goes_before(fault, other) }
+    }
+}
+
+pub spec fn goes_before(fault: Fault, other: Fault) -> Bool {
+  if shows_at(fault) != shows_at(other) { return shows_at(fault) < shows_at(other) }
+  place_in_tie(fault.problem) < place_in_tie(other.problem)
+}
+
+// The index of the dot that gives the fault away to someone who reads from the left. It's the row's
+// size if only the end of the row does.
+pub spec fn shows_at(fault: Fault) -> Int {
+  if fault.problem is :too_thin(_) { fault.end } else { fault.end - 1 }
+}
+
+spec fn place_in_tie(problem: Problem) -> Int {
+  match problem {
+    :marker_missing => 1
+    :too_thin(_) => 2
+    :too_wide(_) => 3
+    :too_much_ink => 4
+    :marker_repeated => 5
+  }
 }
 
 pub spec fn has_marker_at(rules: Rules, row: [Dot], at: Int) -> Bool {

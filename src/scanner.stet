@@ -3,12 +3,12 @@ import ./dots { Dot }
 import ./legality {
   endings, pattern_count, has_marker_at, has_no_later_marker, has_nothing_too_thin,
   has_nothing_too_wide, ink_in, is_fault, is_first_fault, is_legal, is_legal_so_far, is_run,
-  is_solid, limits_on,
+  is_solid, limits_on, goes_before, shows_at,
 }
 import ./marker { Finder, ends_with_part, overlap_is_enough, overlap_of }
 import ./rules { Fault, Problem, Rules }
 
-part proofs/scanner
+part proofs/scanner, proofs/faults
 
 // All that matters about the dots so far. Rows that reach the same state can be finished in the
 // same ways, which is what lets them be counted together.
@@ -96,7 +96,9 @@ fn Scanner.locate(self, problem: Problem, state: State, read: Size) -> Fault {
 pub fn Scanner.scan(self, row: [Dot]) -> State {
   claim if succeeds { describes(@rules, row, result) }
   claim if fails fault {
-    is_first_fault(@rules, row, fault) and not is_legal_so_far(@rules, row)
+    is_first_fault(@rules, row, fault)
+      and shows_at(fault) < row.size
+      and not is_legal_so_far(@rules, row)
   }
 
   claim never panics
@@ -108,11 +110,14 @@ pub fn Scanner.scan(self, row: [Dot]) -> State {
 
     prove row[..at + 1] == row[..at] + [dot]
     proof step_is_right(@rules, row[..at], state, dot)
-    proof overlap_finds_marker(@rules, row[..at], state, dot)
     prove if is_legal_so_far(@rules, row) { is_legal_so_far(@rules, row[..at + 1]) }
 
-    proof if at > 0 { beginning_is_legal(@rules, row[..at], at - 1) }
-    if @problem_with(state, dot) is some(problem) { fail @locate(problem, state, at) }
+    if @problem_with(state, dot) is some(problem) {
+      fault = @locate(problem, state, at)
+      proof fault_is_first(@rules, row, at, state, fault)
+      fail fault
+    }
+
     state = @advance(state, dot)
   }
 
@@ -129,5 +134,9 @@ pub fn Scanner.check(self, row: [Dot]) {
   }
 
   state = @scan(row)
-  if @problem_at_end(state) is some(problem) { fail @locate(problem, state, row.size) }
+  if @problem_at_end(state) is some(problem) {
+    fault = @locate(problem, state, row.size)
+    proof fault_is_first(@rules, row, row.size, state, fault)
+    fail fault
+  }
 }
