@@ -3,11 +3,15 @@
 import big { Nat }
 import ./census
 import ./dots { Dot }
-import ./legality { is_first_fault, is_legal, pattern_count, rank_of }
+import ./legality {
+  endings, is_fault, is_first_fault, is_legal, is_legal_so_far, pattern_count, rank_of, shows_at,
+}
 import ./ranking { Ranking, ranks_are_distinct }
 import ./rules { Fault, Rules }
-import ./scanner { Scanner }
+import ./scanner { Scanner, fault_shows_later }
 import ./serials { Serials }
+
+part proofs/codebook
 
 pub type Codebook { pub readonly serials: Serials, pub readonly ranking: Ranking }
   // The length has a pattern for every serial, and no shorter length has.
@@ -37,6 +41,32 @@ spec fn Codebook.parts_from_last_at(self, row: [Dot], at: Size) -> Bool {
     and at < min(row.size, last.size)
     and row[at] != last[at]
     and every earlier in 0..at { row[earlier] == last[earlier] }
+}
+
+// The fault shows before the row's length goes wrong. At a long row's first extra dot, that's only
+// so of a thin bar or space, which lies within the length.
+spec fn Codebook.goes_before_length(self, row: [Dot], fault: Fault) -> Bool {
+  row.size == @ranking.length
+    or shows_at(fault) < min(row.size, @ranking.length)
+    or (fault.problem is :too_thin(_) and shows_at(fault) == @ranking.length)
+}
+
+spec fn Codebook.length_goes_first(self, row: [Dot]) -> Bool {
+  every fault: Fault {
+    if is_fault(@ranking.scanner.rules, row, fault) { not @goes_before_length(row, fault) }
+  }
+}
+
+// This is the reason to give for rejecting the row.
+spec fn Codebook.is_misread(self, row: [Dot], misread: Misread) -> Bool {
+  match misread {
+    :illegal(fault) =>
+      is_first_fault(@ranking.scanner.rules, row, fault) and @goes_before_length(row, fault)
+    :too_short(at) => at == row.size < @ranking.length and @length_goes_first(row)
+    :too_long(at) => at == @ranking.length < row.size and @length_goes_first(row)
+    :unused(at) =>
+      @is_pattern(row) and not @has_serial(@serial_of(row)) and @parts_from_last_at(row, at)
+  }
 }
 
 // Fails with TooFew if no length has enough patterns.
@@ -74,15 +104,7 @@ pub type Misread =
 pub fn Codebook.decode(self, row: [Dot]) -> Nat {
   claim succeeds == (@is_pattern(row) and @has_serial(@serial_of(row)))
   claim if succeeds { result.value() == @serial_of(row) }
-  claim if fails misread {
-    match misread {
-      :illegal(fault) => is_first_fault(@ranking.scanner.rules, row, fault)
-      :too_short(at) => at == row.size < @ranking.length
-      :too_long(at) => at == @ranking.length < row.size
-      :unused(at) => @is_pattern(row) and @parts_from_last_at(row, at)
-    }
-  }
-
+  claim if fails misread { @is_misread(row, misread) }
   claim never panics
 
   if row.size != @ranking.length { fail @misread_at_wrong_length(row) }
@@ -95,6 +117,11 @@ pub fn Codebook.decode(self, row: [Dot]) -> Nat {
 // A broken rule is the better clue to where a dot was lost or gained, so it's reported if it comes
 // before the row's length goes wrong.
 fn Codebook.misread_at_wrong_length(self, row: [Dot]) -> Misread {
+  proved require row.size != @ranking.length
+  claim @is_misread(row, result)
+
+  proof marker_takes_room(@ranking.scanner.rules, [], @ranking.length)
+  proof faults_wait_for_the_end(@ranking.scanner.rules, row)
   length = @ranking.length
   _ = @ranking.scanner.scan(row) catch fault {
     if fault.end <= length { return :illegal(fault) }
@@ -144,4 +171,10 @@ pub proof fn nothing_else_decodes(book: Codebook, row: [Dot], serial: Nat) {
   if book.encode(serial) is some(printed) and book.is_pattern(row) {
     ranks_are_distinct(book.ranking.scanner.rules, row, printed)
   }
+}
+
+// What `decode` claims leaves it no choice of reason.
+pub proof fn only_one_misread(book: Codebook, row: [Dot], one: Misread, other: Misread) {
+  require book.is_misread(row, one), book.is_misread(row, other)
+  claim one == other
 }
