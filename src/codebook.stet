@@ -5,8 +5,9 @@ import ./census
 import ./dots { Dot }
 import ./legality {
   endings, is_fault, is_first_fault, is_legal, is_legal_so_far, pattern_count, rank_of, shows_at,
+  sorts_before,
 }
-import ./ranking { Ranking, ranks_are_distinct }
+import ./ranking { Ranking, ranks_are_distinct, ranks_are_in_dictionary_order }
 import ./rules { Fault, Rules }
 import ./scanner { Scanner, fault_shows_later }
 import ./serials { Serials }
@@ -177,4 +178,30 @@ pub proof fn nothing_else_decodes(book: Codebook, row: [Dot], serial: Nat) {
 pub proof fn only_one_misread(book: Codebook, row: [Dot], one: Misread, other: Misread) {
   require book.is_misread(row, one), book.is_misread(row, other)
   claim one == other
+}
+
+// Printed sheets depend on this and the next, which together leave each serial only one possible
+// pattern. A lower serial has a pattern that's earlier in the dictionary.
+pub proof fn serials_are_in_dictionary_order(book: Codebook, serial: Nat, other: Nat) {
+  claim if book.encode(serial) is some(row) and book.encode(other) is some(other_row) {
+    sorts_before(row, other_row) == (serial.value() < other.value())
+  }
+
+  if book.encode(serial) is some(row) and book.encode(other) is some(other_row) {
+    ranks_are_in_dictionary_order(book.ranking.scanner.rules, row, other_row)
+  }
+}
+
+// Every pattern that's earlier than a serial's belongs to a serial too.
+pub proof fn no_pattern_is_skipped(book: Codebook, row: [Dot], serial: Nat) {
+  require book.is_pattern(row)
+  claim if book.encode(serial) is some(printed) and sorts_before(row, printed) {
+    book.encode(book.decode(row)) is some(earlier) and earlier == row
+  }
+
+  if book.encode(serial) is some(printed) {
+    ranks_are_in_dictionary_order(book.ranking.scanner.rules, row, printed)
+  }
+
+  if book.decode(row) returns decoded { nothing_else_decodes(book, row, decoded) }
 }

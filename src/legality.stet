@@ -26,6 +26,13 @@ pub spec fn endings(rules: Rules, row: [Dot], left: Int) -> Int {
   endings(rules, row + [Dot.light], left - 1) + endings(rules, row + [Dot.dark], left - 1)
 }
 
+// Dictionary order: where the rows first differ, `row` has the light dot.
+pub spec fn sorts_before(row: [Dot], other: [Dot]) -> Bool {
+  any at in 0..min(row.size, other.size) {
+    row[..at] == other[..at] and row[at] == Dot.light and other[at] == Dot.dark
+  }
+}
+
 // The number of legal patterns of the row's length that come before it in dictionary order.
 pub spec fn rank_of(rules: Rules, row: [Dot]) -> Int { patterns_before(rules, row, row.size) }
 

@@ -93,6 +93,17 @@ test "encode and decode undo each other" with scenarios {
   })
 }
 
+// These rows are in README.md. If they change, sheets that are already printed will be misread.
+test "serials keep the patterns that they were first printed with" with scenarios {
+  with_tool(() => {
+    options = "--bars 2-5 --spaces 2-4 --ink 20 --marker 1111100 --serials 0-9999"
+    rows = "11111000011000011000011000011000\n11111000111000111000011000011100\n"
+    expect run_command("shortest {options}") == printed("32 11371\n")
+    expect run_command("encode {options} 0 4711") == printed(rows)
+    expect run_command("decode {options}", input: rows) == printed("0\n4711\n")
+  })
+}
+
 test "encode rejects what isn't a serial in the range" with scenarios {
   with_tool(() => {
     for serial in ["6", "11", "-7", "7.0", "''", "99999999999999999999999"] {

@@ -7,6 +7,7 @@ import big { Nat }
 import ./dots { Dot }
 import ./legality {
   endings, is_first_fault, is_legal, is_legal_so_far, pattern_count, patterns_before, rank_of,
+  sorts_before,
 }
 import ./rules { Rules }
 import ./scanner {

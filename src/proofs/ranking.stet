@@ -84,3 +84,27 @@ pub proof fn ranks_are_distinct(rules: Rules, a: [Dot], b: [Dot]) {
 
   if rank_of(rules, a) == rank_of(rules, b) { equal_ranks_begin_alike(rules, a, b, a.size) }
 }
+
+// Two patterns that begin alike are ranked by the dot at which they part.
+proof fn parting_decides_rank(rules: Rules, a: [Dot], b: [Dot], size: Int) {
+  require is_legal(rules, a), is_legal(rules, b), 0 <= size <= a.size, a.size == b.size
+  require a[..size] == b[..size]
+  claim sorts_before(a, b) == (rank_of(rules, a) < rank_of(rules, b))
+  decreases a.size - size
+
+  if size == a.size { return }
+  if a[size] == b[size] {
+    parting_decides_rank(rules, a, b, size + 1)
+  } else {
+    prove sorts_before(a, b) == (a[size] == Dot.light)
+    rank_lies_in_block(rules, a, size + 1)
+    rank_lies_in_block(rules, b, size + 1)
+  }
+}
+
+pub proof fn ranks_are_in_dictionary_order(rules: Rules, a: [Dot], b: [Dot]) {
+  require is_legal(rules, a), is_legal(rules, b), a.size == b.size
+  claim sorts_before(a, b) == (rank_of(rules, a) < rank_of(rules, b))
+
+  parting_decides_rank(rules, a, b, 0)
+}
