@@ -2,12 +2,12 @@
 import cli
 import io
 import system
+import ./answers { Rejection, check_row, decode_row, encode_serial, parse_row }
 import ./census { Census, TooFew }
 import ./codebook { Codebook }
-import ./dots { Dot }
 import ./rules { Rules, Widths }
 import ./scanner { Scanner }
-import ./serials { Serials, parse_serial }
+import ./serials { Serials }
 
 // Numbers the bar patterns that a label printer can reproduce cleanly.
 // In a row of dots, 1 is dark and 0 is light.
@@ -51,13 +51,6 @@ Numbering is cli.Cli { serials as "--serials FIRST-LAST" }
 // The ways that a run can fail. Each holds the message for the user.
 type Failure = rejected(Text) | bad_option(Text)
 
-// Why one row or serial number was rejected.
-data Rejection { reason: Text }
-
-fn parse_row(text: [u8]) -> List<Dot> {
-  dots.parse(text) catch e { fail Rejection { reason: "dot {e.at + 1}: expected 0 or 1" } }
-}
-
 fn scanner_for(options: Options) -> Scanner {
   marker = parse_row(options.marker) catch e { fail Failure.bad_option("--marker: {e.reason}") }
   if marker.is_empty() { fail Failure.bad_option("--marker needs at least one dot") }
@@ -85,12 +78,6 @@ fn answer_each(operands: [Text], answer: fn([u8]) -> Text fails Rejection) {
   })
 }
 
-fn check_row(scanner: Scanner, text: [u8]) -> Text {
-  row = parse_row(text)
-  scanner.check(row) catch fault { fail Rejection { reason: scanner.rules.explain(fault) } }
-  "legal"
-}
-
 fn print_counts(scanner: Scanner, longest: Size) {
   var census = Census(scanner)
   while census.length < longest {
@@ -113,24 +100,6 @@ fn print_shortest(scanner: Scanner, serials: Serials) {
 
 fn codebook_for(scanner: Scanner, serials: Serials) -> Codebook {
   Codebook(scanner, serials) catch e { fail no_room(serials, e) }
-}
-
-fn encode_serial(book: Codebook, text: [u8]) -> Text {
-  if text.utf8() is some(digits)
-      and parse_serial(digits) is some(serial)
-      and book.encode(serial) is some(row) {
-    return dots.format(row)
-  }
-
-  fail Rejection {
-    reason: "expected a serial number from {book.serials.first} to {book.serials.last}",
-  }
-}
-
-fn decode_row(book: Codebook, text: [u8]) -> Text {
-  row = parse_row(text)
-  serial = book.decode(row) catch misread { fail Rejection { reason: book.explain(misread) } }
-  serial.decimal()
 }
 
 fn run(options: Options) {
