@@ -1,27 +1,56 @@
 // What `check`, `encode` and `decode` answer to one operand or line, from text to text.
 import ./codebook { Codebook }
-import ./dots { Dot }
+import ./dots { Dot, spells }
+import ./legality { is_legal }
+import ./ranking { ranks_are_distinct }
 import ./scanner { Scanner }
-import ./serials { parse_serial }
+import ./serials { is_number, parse_serial }
 
 // Why one row or serial number was rejected.
 pub data Rejection { reason: Text }
 
+spec fn is_row(text: [u8]) -> Bool {
+  every byte in text { byte is '0' | '1' }
+}
+
+spec fn dots_in(text: [u8]) -> [Dot] {
+  text.map(byte => if byte == '1' { Dot.dark } else { Dot.light })
+}
+
+spec fn is_serial(book: Codebook, text: [u8]) -> Bool {
+  is_number(text) and book.has_serial(value_of_digits(text, 10))
+}
+
 pub fn parse_row(text: [u8]) -> List<Dot> {
+  claim succeeds == is_row(text)
+  claim if succeeds { result == dots_in(text) }
+
   dots.parse(text) catch e { fail Rejection { reason: "dot {e.at + 1}: expected 0 or 1" } }
 }
 
 pub fn check_row(scanner: Scanner, text: [u8]) -> Text {
+  claim succeeds == (is_row(text) and is_legal(scanner.rules, dots_in(text)))
+
   row = parse_row(text)
   scanner.check(row) catch fault { fail Rejection { reason: scanner.rules.explain(fault) } }
   "legal"
 }
 
 pub fn encode_serial(book: Codebook, text: [u8]) -> Text {
+  claim succeeds == is_serial(book, text)
+  claim if succeeds {
+    is_row(result)
+      and book.is_pattern(dots_in(result))
+      and book.serial_of(dots_in(result)) == value_of_digits(text, 10)
+  }
+
+  proof if is_number(text) { utf8_ascii(text) }
   if text.utf8() is some(digits)
       and parse_serial(digits) is some(serial)
       and book.encode(serial) is some(row) {
-    return dots.format(row)
+    printed = dots.format(row)
+    prove dots_in(printed) == row
+    return printed
   }
 
   fail Rejection {
@@ -30,7 +59,38 @@ pub fn encode_serial(book: Codebook, text: [u8]) -> Text {
 }
 
 pub fn decode_row(book: Codebook, text: [u8]) -> Text {
+  claim succeeds
+    == (is_row(text)
+      and book.is_pattern(dots_in(text))
+      and book.has_serial(book.serial_of(dots_in(text))))
+  claim if succeeds { result == decimal(book.serial_of(dots_in(text))) }
+
   row = parse_row(text)
   serial = book.decode(row) catch misread { fail Rejection { reason: book.explain(misread) } }
   serial.decimal()
+}
+
+// A serial's text becomes the text of a legal pattern, and decoding that prints the same number.
+// Unless it had leading zeros, that's the very same text.
+pub proof fn serial_texts_come_back(book: Codebook, text: [u8]) {
+  require is_serial(book, text)
+  claim check_row(book.ranking.scanner, encode_serial(book, text)) == "legal"
+  claim decode_row(book, encode_serial(book, text)) == decimal(value_of_digits(text, 10))
+  claim if text.size == 1 or text[0] != '0' {
+    decode_row(book, encode_serial(book, text)).bytes == text
+  }
+
+  one_decimal(text)
+}
+
+// Whatever is printed for a row encodes to that row again.
+pub proof fn row_texts_come_back(book: Codebook, text: [u8]) {
+  claim if decode_row(book, text) returns serial { encode_serial(book, serial).bytes == text }
+
+  if decode_row(book, text) returns serial {
+    decimal_back(book.serial_of(dots_in(text)))
+    if encode_serial(book, serial) returns printed {
+      ranks_are_distinct(book.ranking.scanner.rules, dots_in(text), dots_in(printed))
+    }
+  }
 }

@@ -25,15 +25,15 @@ spec fn has_room(rules: Rules, length: Int, serials: Serials) -> Bool {
   pattern_count(rules, length) > serials.last.value() - serials.first.value()
 }
 
-spec fn Codebook.has_serial(self, serial: Int) -> Bool {
+pub spec fn Codebook.has_serial(self, serial: Int) -> Bool {
   @serials.first.value() <= serial <= @serials.last.value()
 }
 
-spec fn Codebook.is_pattern(self, row: [Dot]) -> Bool {
+pub spec fn Codebook.is_pattern(self, row: [Dot]) -> Bool {
   row.size == @ranking.length and is_legal(@ranking.scanner.rules, row)
 }
 
-spec fn Codebook.serial_of(self, row: [Dot]) -> Int {
+pub spec fn Codebook.serial_of(self, row: [Dot]) -> Int {
   @serials.first.value() + rank_of(@ranking.scanner.rules, row)
 }
 

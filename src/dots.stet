@@ -5,7 +5,7 @@ pub type Dot = light | dark
 // The character at this index of the text isn't 0 or 1.
 pub data NotADot { at: Size }
 
-spec fn spells(text: [u8], row: [Dot]) -> Bool {
+pub spec fn spells(text: [u8], row: [Dot]) -> Bool {
   text.size == row.size and every at, dot in row {
     text[at] == if dot is :dark { '1' } else { '0' }
   }

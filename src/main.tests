@@ -104,9 +104,20 @@ test "serials keep the patterns that they were first printed with" with scenario
   })
 }
 
+// The library reads no more than 5,000 digits unless it's told to.
+test "a serial may have any number of digits, and loses its leading zeros" with scenarios {
+  with_tool(() => {
+    high = "1{"0".repeat(5000)}"
+    expect stripes("encode --serials {high}0-0{high}3 00{high}2") == printed("11110011000\n")
+    expect stripes("decode --serials {high}0-0{high}3 11110011000") == printed("{high}2\n")
+  })
+}
+
 test "encode rejects what isn't a serial in the range" with scenarios {
   with_tool(() => {
-    for serial in ["6", "11", "-7", "7.0", "''", "99999999999999999999999"] {
+    for serial in [
+      "6", "11", "-7", "+7", "7.0", "' 7'", "'7 '", "1_0", "٧", "''", "99999999999999999999999",
+    ] {
       expect stripes("encode --serials 7-10 7 {serial} 8")
         == rejected("operand 2: expected a serial number from 7 to 10", stdout: "11110001100\n")
     }

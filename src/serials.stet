@@ -20,7 +20,17 @@ pub Serials is FromText {
   }
 }
 
-pub fn parse_serial(text: Str) -> Nat? { Nat.parse_decimal(text, system.no_limit) }
+// One or more decimal digits, and nothing else.
+pub spec fn is_number(text: [u8]) -> Bool {
+  text.size > 0 and every byte in text { '0' <= byte <= '9' }
+}
+
+pub fn parse_serial(text: Str) -> Nat? {
+  claim (result is not none) == is_number(text)
+  claim if result is some(serial) { serial.value() == value_of_digits(text, 10) }
+
+  Nat.parse_decimal(text, system.no_limit)
+}
 
 // Returns how many serial numbers there are.
 pub fn Serials.count(self) -> Nat {
