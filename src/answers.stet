@@ -30,6 +30,8 @@ pub fn parse_row(text: [u8]) -> List<Dot> {
 
 pub fn check_row(scanner: Scanner, text: [u8]) -> Text {
   claim succeeds == (is_row(text) and is_legal(scanner.rules, dots_in(text)))
+  claim never panics
+  claim terminates
 
   row = parse_row(text)
   scanner.check(row) catch fault { fail Rejection { reason: scanner.rules.explain(fault) } }
@@ -43,6 +45,9 @@ pub fn encode_serial(book: Codebook, text: [u8]) -> Text {
       and book.is_pattern(dots_in(result))
       and book.serial_of(dots_in(result)) == value_of_digits(text, 10)
   }
+
+  claim never panics except ["deep recursion"]  // Big numbers are converted by halves.
+  claim terminates
 
   proof if is_number(text) { utf8_ascii(text) }
   if text.utf8() is some(digits)
@@ -64,6 +69,8 @@ pub fn decode_row(book: Codebook, text: [u8]) -> Text {
       and book.is_pattern(dots_in(text))
       and book.has_serial(book.serial_of(dots_in(text))))
   claim if succeeds { result == decimal(book.serial_of(dots_in(text))) }
+  claim never panics except ["deep recursion"]  // Big numbers are converted by halves.
+  claim terminates
 
   row = parse_row(text)
   serial = book.decode(row) catch misread { fail Rejection { reason: book.explain(misread) } }

@@ -14,6 +14,7 @@ pub type Census { pub readonly scanner: Scanner, pub readonly length: Size, rows
     }
   }
   claim every state, _ in @rows { is_within_reach(@scanner.rules, state, @length) }
+  claim every state, _ in @rows { state.overlap < @scanner.rules.marker.size }
 
 // Each dark dot is preceded by at most one space, so a row's ink limits its length.
 spec fn is_within_reach(rules: Rules, state: State, length: Int) -> Bool {
@@ -50,6 +51,7 @@ pub fn Census.lengthen(edit self) {
   var longer = Map<State, Nat>()
   for state, count in @rows {
     invariant every next, _ in longer { is_within_reach(@scanner.rules, next, @length + 1) }
+    invariant every next, _ in longer { next.overlap < @scanner.rules.marker.size }
     invariant every left: Size {
       finished(@scanner.rules, longer.entry_list(), left)
         == finished(@scanner.rules, @rows.entry_list()[..@rows.size - _rest.size()], left + 1)

@@ -50,13 +50,18 @@ fn reachable_states(scanner: Scanner, length: Size) -> List<List<State>> {
     has_successors(scanner.rules, result[size], result[size + 1])
   }
 
+  claim every states in result { can_go_on(scanner.rules, states) }
+  claim never panics
+
   var reached: List<List<State>> = [[blank]]
   for size in 0..length { reached.push(next_states(scanner, reached[size])) }
   reached
 }
 
 fn next_states(scanner: Scanner, states: [State]) -> List<State> {
-  claim has_successors(scanner.rules, states, result)
+  proved require can_go_on(scanner.rules, states)
+  claim has_successors(scanner.rules, states, result) and can_go_on(scanner.rules, result)
+  claim never panics
 
   var found = Set<State>()
   for state in states {
@@ -80,6 +85,8 @@ fn last_layer(scanner: Scanner, states: [State]) -> Layer {
 }
 
 fn layer_before(scanner: Scanner, states: [State], later: Layer) -> Layer {
+  proved require can_go_on(scanner.rules, states)
+  proved require every state in states { leads_into(scanner.rules, state, later) }
   claim every left: Size {
     if has_right_counts(scanner.rules, later, left) {
       has_right_counts(scanner.rules, result, left + 1)
@@ -88,6 +95,7 @@ fn layer_before(scanner: Scanner, states: [State], later: Layer) -> Layer {
 
   claim every state in states { result.has(state) }
   claim every state, _ in result { states.has(state) }
+  claim never panics
 
   var layer = Layer()
   for state in states {

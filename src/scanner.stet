@@ -27,6 +27,8 @@ pub type Scanner { pub readonly rules: Rules, finder: Finder }
 
 pub fn Scanner.new(rules: Rules) -> Scanner {
   claim result.rules == rules
+  claim never panics
+  claim terminates
 
   Scanner { rules, finder: Finder(rules.marker) }
 }
@@ -68,7 +70,9 @@ fn Scanner.advance(self, state: State, dot: Dot) -> State {
 
 // Returns the state after one more dot, or none if that dot would break a rule.
 pub fn Scanner.step(self, state: State, dot: Dot) -> State? {
+  proved require state.overlap < @rules.marker.size
   claim result == state_after(@rules, state, dot)
+  claim never panics
 
   if @problem_with(state, dot) is none { @advance(state, dot) } else { none }
 }

@@ -18,6 +18,11 @@ spec fn are_layers(rules: Rules, layers: [Layer]) -> Bool {
     }
 }
 
+// None of these states has completed a second marker, so the scanner can take a dot in each.
+spec fn can_go_on(rules: Rules, states: [State]) -> Bool {
+  every state in states { state.overlap < rules.marker.size }
+}
+
 spec fn has_successors(rules: Rules, states: [State], later: [State]) -> Bool {
   every state in states {
     (if state_after(rules, state, :light) is some(next) { later.has(next) })
