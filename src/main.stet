@@ -5,6 +5,8 @@ import system
 import ./answers { Rejection, check_row, decode_row, encode_serial, parse_row }
 import ./census { Census, TooFew }
 import ./codebook { Codebook }
+import ./dots { spells }
+import ./legality { is_legal_so_far }
 import ./rules { Rules, Widths }
 import ./scanner { Scanner }
 import ./serials { Serials }
@@ -51,7 +53,24 @@ Numbering is cli.Cli { serials as "--serials FIRST-LAST" }
 // The ways that a run can fail. Each holds the message for the user.
 type Failure = rejected(Text) | bad_option(Text)
 
+spec fn Options.gives(self, rules: Rules) -> Bool {
+  rules.bars == @bars
+    and rules.spaces == @spaces
+    and rules.ink == @ink
+    and spells(@marker, rules.marker)
+}
+
 fn scanner_for(options: Options) -> Scanner {
+  claim if succeeds {
+    options.gives(result.rules) and is_legal_so_far(result.rules, result.rules.marker)
+  }
+
+  claim if fails {
+    every given: Rules {
+      if options.gives(given) { not is_legal_so_far(given, given.marker) }
+    }
+  }
+
   marker = parse_row(options.marker) catch e { fail Failure.bad_option("--marker: {e.reason}") }
   if marker.is_empty() { fail Failure.bad_option("--marker needs at least one dot") }
   rules = Rules { bars: options.bars, spaces: options.spaces, ink: options.ink, marker }

@@ -161,3 +161,15 @@ test "a malformed option is refused before anything is printed" with scenarios {
     )
   })
 }
+
+test "all four rules have to be given" with scenarios {
+  with_tool(() => {
+    given = ["--bars 2", "--spaces 1", "--ink 2", "--marker 110"]
+    expect run_command("check {given.join(" ")} 110") == printed("legal\n")
+    for left_out in given {
+      others = given.filter(option => option != left_out).join(" ")
+      expect run_command("check {others} 110")
+        == refused("{left_out.cut(' ').0} is needed (see --help)")
+    }
+  })
+}

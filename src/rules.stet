@@ -13,6 +13,11 @@ pub Widths is FromText {
   misfit = "must be a width in dots or a range such as 2-4, with 1 <= MIN <= MAX"
 
   fn read(text: Str) -> Widths? {
+    claim if result is some(widths) {
+      (from, to) = text.cut('-')
+      widths.min == value_of_digits(from, 10) and widths.max == value_of_digits(to else from, 10)
+    }
+
     (low, high) = text.cut('-')
     thinnest = try Size.of(try low.parse_digits(10))
     widest = try Size.of(try (high else low).parse_digits(10))

@@ -13,6 +13,16 @@ pub Serials is FromText {
   misfit = "must be a range of whole numbers such as 0-9999, with FIRST <= LAST"
 
   fn read(text: Str) -> Serials? {
+    claim (result is not none)
+      == (text.cut('-') is (from, some(to))
+        and is_number(from)
+        and is_number(to)
+        and value_of_digits(from, 10) <= value_of_digits(to, 10))
+    claim if result is some(range) and text.cut('-') is (from, some(to)) {
+      range.first.value() == value_of_digits(from, 10)
+        and range.last.value() == value_of_digits(to, 10)
+    }
+
     (low, high) = text.cut('-')
     first = try parse_serial(low)
     last = try parse_serial(try high)
