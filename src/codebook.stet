@@ -21,7 +21,7 @@ pub type Codebook { pub readonly serials: Serials, pub readonly ranking: Ranking
     not has_room(@ranking.scanner.rules, shorter, @serials)
   }
 
-spec fn has_room(rules: Rules, length: Int, serials: Serials) -> Bool {
+pub spec fn has_room(rules: Rules, length: Int, serials: Serials) -> Bool {
   pattern_count(rules, length) > serials.last.value() - serials.first.value()
 }
 

@@ -4,9 +4,9 @@ import io
 import system
 import ./answers { Rejection, check_row, decode_row, encode_serial, parse_row }
 import ./census { Census, TooFew }
-import ./codebook { Codebook }
+import ./codebook { Codebook, has_room }
 import ./dots { spells }
-import ./legality { is_legal_so_far }
+import ./legality { is_legal_so_far, pattern_count }
 import ./rules { Rules, Widths }
 import ./scanner { Scanner }
 import ./serials { Serials }
@@ -97,9 +97,22 @@ fn answer_each(operands: [Text], answer: fn([u8]) -> Text fails Rejection) {
   })
 }
 
+spec fn count_line(rules: Rules, length: Int) -> [u8] {
+  signed_decimal(length) + [' '] + decimal(pattern_count(rules, length)) + ['\n']
+}
+
+spec fn count_lines(rules: Rules, longest: Int) -> [u8] {
+  if longest <= 0 { [] } else { count_lines(rules, longest - 1) + count_line(rules, longest) }
+}
+
 fn print_counts(scanner: Scanner, longest: Size) {
+  claim io.printed() == count_lines(scanner.rules, longest)
+
   var census = Census(scanner)
   while census.length < longest {
+    invariant census.scanner == scanner and census.length <= longest
+    invariant io.printed() == count_lines(scanner.rules, census.length)
+
     census.lengthen()
     print_count(census)
   }
@@ -114,6 +127,18 @@ fn no_room(serials: Serials, too_few: TooFew) -> Failure {
 }
 
 fn print_shortest(scanner: Scanner, serials: Serials) {
+  claim if succeeds {
+    any length: Size {
+      has_room(scanner.rules, length, serials)
+        and (every shorter in 0..length { not has_room(scanner.rules, shorter, serials) })
+        and io.printed() == count_line(scanner.rules, length)
+    }
+  }
+
+  claim if fails {
+    every length: Size { not has_room(scanner.rules, length, serials) }
+  }
+
   print_count(census.shortest(scanner, serials.count()) catch e { fail no_room(serials, e) })
 }
 
