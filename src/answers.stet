@@ -1,8 +1,9 @@
 // What `check`, `encode` and `decode` answer to one operand or line, from text to text.
-import ./codebook { Codebook }
+import ./codebook { Codebook, Misread, names_misread }
 import ./dots { Dot, spells }
-import ./legality { is_legal }
+import ./legality { is_first_fault, is_legal }
 import ./ranking { ranks_are_distinct }
+import ./rules { Fault, names_dots }
 import ./scanner { Scanner }
 import ./serials { is_number, parse_serial }
 
@@ -21,15 +22,33 @@ spec fn is_serial(book: Codebook, text: [u8]) -> Bool {
   is_number(text) and book.has_serial(value_of_digits(text, 10))
 }
 
+// The message names the text's first character that isn't a dot.
+spec fn names_stray_character(message: [u8], text: [u8]) -> Bool {
+  text.find_where(byte => byte != '0' and byte != '1') is some(at)
+    and names_dots(message, at, at + 1)
+}
+
 pub fn parse_row(text: [u8]) -> List<Dot> {
   claim succeeds == is_row(text)
   claim if succeeds { result == dots_in(text) }
+  claim if fails e { names_stray_character(e.reason, text) }
 
   dots.parse(text) catch e { fail Rejection { reason: "dot {e.at + 1}: expected 0 or 1" } }
 }
 
 pub fn check_row(scanner: Scanner, text: [u8]) -> Text {
   claim succeeds == (is_row(text) and is_legal(scanner.rules, dots_in(text)))
+  claim if fails e {
+    if is_row(text) {
+      any fault: Fault {
+        is_first_fault(scanner.rules, dots_in(text), fault)
+          and names_dots(e.reason, fault.start, fault.end)
+      }
+    } else {
+      names_stray_character(e.reason, text)
+    }
+  }
+
   claim never panics
   claim terminates
 
@@ -69,6 +88,16 @@ pub fn decode_row(book: Codebook, text: [u8]) -> Text {
       and book.is_pattern(dots_in(text))
       and book.has_serial(book.serial_of(dots_in(text))))
   claim if succeeds { result == decimal(book.serial_of(dots_in(text))) }
+  claim if fails e {
+    if is_row(text) {
+      any misread: Misread {
+        book.is_misread(dots_in(text), misread) and names_misread(e.reason, misread)
+      }
+    } else {
+      names_stray_character(e.reason, text)
+    }
+  }
+
   claim never panics except ["deep recursion"]  // Big numbers are converted by halves.
   claim terminates
 

@@ -8,7 +8,7 @@ import ./legality {
   sorts_before,
 }
 import ./ranking { Ranking, ranks_are_distinct, ranks_are_in_dictionary_order }
-import ./rules { Fault, Rules }
+import ./rules { Fault, Rules, names_dots }
 import ./scanner { Scanner, fault_shows_later }
 import ./serials { Serials }
 
@@ -59,7 +59,7 @@ spec fn Codebook.length_goes_first(self, row: [Dot]) -> Bool {
 }
 
 // This is the reason to give for rejecting the row.
-spec fn Codebook.is_misread(self, row: [Dot], misread: Misread) -> Bool {
+pub spec fn Codebook.is_misread(self, row: [Dot], misread: Misread) -> Bool {
   match misread {
     :illegal(fault) =>
       is_first_fault(@ranking.scanner.rules, row, fault) and @goes_before_length(row, fault)
@@ -148,8 +148,17 @@ fn Codebook.parting_from_last(self, row: [Dot]) -> Size {
   panic("an unused pattern isn't the last serial's")
 }
 
+pub spec fn names_misread(message: [u8], misread: Misread) -> Bool {
+  match misread {
+    :illegal(fault) => names_dots(message, fault.start, fault.end)
+    :too_short(at) | :too_long(at) | :unused(at) => names_dots(message, at, at + 1)
+  }
+}
+
 // Says where a row is at fault and what's wrong there. People count dots from 1.
 pub fn Codebook.explain(self, misread: Misread) -> Text {
+  claim names_misread(result, misread)
+
   match misread {
     :illegal(fault) => @ranking.scanner.rules.explain(fault)
     :too_short(at) => "dot {at + 1}: the row ends too soon, since the length is {@ranking.length}"

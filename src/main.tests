@@ -19,16 +19,17 @@ fn refused(message: Str) -> CommandResult {
   CommandResult { exit_code: 2, stderr: "stripes: {message}\n" }
 }
 
-table Illegal   | row: Str              | message: Str {
-  no_marker     | "111000"              | "dot 4: expected the start marker 111100"
-  empty         | "''"                  | "dot 1: expected the start marker 111100"
-  second_marker | "111100111100"        | "dots 7-12: the start marker appears again"
-  thin_bar      | "111100100"           | "dot 7: the bar is thinner than 2 dots"
-  thin_space    | "111100110"           | "dot 9: the space is thinner than 2 dots"
-  wide_bar      | "111100111111"        | "dots 7-11: the bar is wider than 4 dots"
-  wide_space    | "11110000"            | "dots 5-8: the space is wider than 3 dots"
-  too_dark      | "1111001110011100111" | "dot 19: the ink budget of 12 dots is exceeded"
-  not_a_dot     | "1111é0"              | "dot 5: expected 0 or 1"
+table Illegal      | row: Str              | message: Str {
+  no_marker        | "111000"              | "dot 4: expected the start marker 111100"
+  empty            | "''"                  | "dot 1: expected the start marker 111100"
+  second_marker    | "111100111100"        | "dots 7-12: the start marker appears again"
+  thin_bar         | "111100100"           | "dot 7: the bar is thinner than 2 dots"
+  thin_space       | "111100110"           | "dot 9: the space is thinner than 2 dots"
+  wide_bar         | "111100111111"        | "dots 7-11: the bar is wider than 4 dots"
+  wide_space       | "11110000"            | "dots 5-8: the space is wider than 3 dots"
+  too_dark         | "1111001110011100111" | "dot 19: the ink budget of 12 dots is exceeded"
+  not_a_dot        | "1111é0"              | "dot 5: expected 0 or 1"
+  stray_goes_first | "0000x"               | "dot 5: expected 0 or 1"
 }
 
 test "check rejects an illegal row with the position at fault" with scenarios {
@@ -140,6 +141,11 @@ table Undecodable     | row: Str           | message: Str {
   thin_at_the_end     | "11110001100110"   | "dot 14: the space is thinner than 2 dots"
   unused              | "11110011100111"   | "dot 9: the pattern is legal, but lies beyond serial 6"
   not_a_dot           | "11110 01100111"   | "dot 6: expected 0 or 1"
+  stray_goes_first    | "000000000000000x" | "dot 16: expected 0 or 1"
+  cut_in_the_marker   | "111"              | "dot 4: the row ends too soon, since the length is 14"
+  cut_in_a_thin_bar   | "1111001"          | "dot 8: the row ends too soon, since the length is 14"
+  long_and_thin       | "111100011001101"  | "dot 14: the space is thinner than 2 dots"
+  long_and_wide       | "111100110011111"  | "dot 15: the row goes on too long, since the length is 14"
 }
 
 test "decode rejects a row with the position at fault" with scenarios {

@@ -37,8 +37,17 @@ pub type Problem = marker_missing | marker_repeated | too_thin(Dot) | too_wide(D
 // The dots in `start..end` break a rule. If the row ends inside the marker, that's the missing dot.
 pub data Fault { problem: Problem, start: Int, end: Int }
 
-// Says where the fault is and what's wrong there. People count dots from 1.
+// The message begins by naming the dots in `start..end`. People count dots from 1.
+pub spec fn names_dots(message: [u8], start: Int, end: Int) -> Bool {
+  (first, last) = (signed_decimal(start + 1), signed_decimal(end))
+  place = if start + 1 == end { "dot " + first + ": " } else { "dots " + first + "-" + last + ": " }
+  place.is_prefix_of(message)
+}
+
+// Says where the fault is and what's wrong there.
 pub fn Rules.explain(self, fault: Fault) -> Text {
+  claim names_dots(result, fault.start, fault.end)
+
   place = if fault.end - fault.start == 1 {
     "dot {fault.end}"
   } else {
