@@ -29,7 +29,8 @@
 - A marker is refused unless it's legal so far. Its last bar or space may be too thin by itself,
   since the dots after it can widen it.
 - A serial is decimal digits only, and may have leading zeros. It's printed without them.
-- A line may end in LF or CR LF. Blank lines and surrounding spaces are rejected, and not skipped.
+- A line may end in LF or CR LF. Blank lines and surrounding spaces are rejected, and not skipped. A
+  byte-order mark is skipped at the very start of the input.
 - One fault is reported for a row. A character that isn't a dot comes first. Otherwise it's the
   first that shows when reading from the left. A thin bar or space shows at the dot after it, or
   where the row ends.

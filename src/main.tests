@@ -50,6 +50,25 @@ test "without operands, lines are read until one is rejected" with scenarios {
   })
 }
 
+test "a line loses only its ending, and the input only a byte-order mark at its start"
+    with scenarios {
+  with_tool(() => {
+    expect stripes("check", input: " 111100\n") == rejected("line 1: dot 1: expected 0 or 1")
+    for ending in [" \n", "\r", "\r\r\n"] {
+      expect stripes("check", input: "111100{ending}") == rejected("line 1: dot 7: expected 0 or 1")
+    }
+
+    expect stripes("check", input: "\u{feff}111100\n\u{feff}111100\n")
+      == rejected("line 2: dot 1: expected 0 or 1", stdout: "legal\n")
+  })
+}
+
+test "with operands, standard input isn't read" with scenarios {
+  with_tool(() => {
+    expect stripes("encode --serials 7-10 7", input: "8\n") == printed("11110001100\n")
+  })
+}
+
 test "a marker that can't begin a pattern is refused" with scenarios {
   with_tool(() => {
     command = "check --bars 2-4 --spaces 1-3 --ink 5 --marker"
@@ -60,6 +79,9 @@ test "a marker that can't begin a pattern is refused" with scenarios {
       == refused("--marker: dot 7: the ink budget of 5 dots is exceeded")
     expect run_command("{command} 1x") == refused("--marker: dot 2: expected 0 or 1")
     expect run_command("{command} ''") == refused("--marker needs at least one dot")
+
+    expect run_command("check --bars 1 --spaces 1 --ink 5 --marker 100")
+      == refused("--marker: dots 2-3: the space is wider than 1 dot")
 
     // Its last bar is too thin by itself, but the next dot can widen it.
     expect run_command("{command} 1101 11011") == printed("legal\n")

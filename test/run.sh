@@ -36,6 +36,9 @@ check_serials() {
 seq 1000000 1999999 > serials
 check_serials 26 1000000-1999999
 
+# These are the rows that the first version gave. Sheets that are already printed depend on them.
+[ "$(cksum < rows)" = "3164552541 45000000" ] || fail "the serials' patterns have changed"
+
 # The shortest length is the first in the list of counts that has enough.
 stripes 26 count --up-to 100 > counts
 awk '$2 >= 1000000 { print; exit }' counts | cmp - shortest
@@ -50,3 +53,9 @@ code=0
 head -c 10000000 /dev/zero | tr '\0' 1 | stripes 26 decode --serials 0-999 2> errors || code=$?
 [ "$code" = 1 ] || fail "expected exit code 1, but got $code"
 echo 'stripes: line 1: dot 6: expected the start marker 1111100' | cmp - errors
+
+# Input that can't be read doesn't pass for an empty list of rows.
+code=0
+stripes 26 check < . 2> errors || code=$?
+[ "$code" = 2 ] || fail "expected exit code 2, but got $code"
+grep -q '^stripes: "standard input": ' errors
