@@ -68,13 +68,10 @@ pub fn encode_serial(book: Codebook, text: [u8]) -> Text {
   claim never panics except ["deep recursion"]  // Big numbers are converted by halves.
   claim terminates
 
-  proof if is_number(text) { utf8_ascii(text) }
   if text.utf8() is some(digits)
       and parse_serial(digits) is some(serial)
       and book.encode(serial) is some(row) {
-    printed = dots.format(row)
-    prove dots_in(printed) == row
-    return printed
+    return dots.format(row)
   }
 
   fail Rejection {
@@ -115,18 +112,13 @@ pub proof fn serial_texts_come_back(book: Codebook, text: [u8]) {
   claim if text.size == 1 or text[0] != '0' {
     decode_row(book, encode_serial(book, text)).bytes == text
   }
-
-  one_decimal(text)
 }
 
 // Whatever is printed for a row encodes to that row again.
 pub proof fn row_texts_come_back(book: Codebook, text: [u8]) {
   claim if decode_row(book, text) returns serial { encode_serial(book, serial).bytes == text }
 
-  if decode_row(book, text) returns serial {
-    decimal_back(book.serial_of(dots_in(text)))
-    if encode_serial(book, serial) returns printed {
-      ranks_are_distinct(book.ranking.scanner.rules, dots_in(text), dots_in(printed))
-    }
+  if decode_row(book, text) returns serial and encode_serial(book, serial) returns printed {
+    ranks_are_distinct(book.ranking.scanner.rules, dots_in(text), dots_in(printed))
   }
 }

@@ -4,12 +4,11 @@ import big { Nat }
 import ./census
 import ./dots { Dot }
 import ./legality {
-  endings, is_fault, is_first_fault, is_legal, is_legal_so_far, pattern_count, rank_of, shows_at,
-  sorts_before,
+  endings, is_fault, is_first_fault, is_legal, pattern_count, rank_of, shows_at, sorts_before,
 }
 import ./ranking { Ranking, ranks_are_distinct, ranks_are_in_dictionary_order }
 import ./rules { Fault, Rules, names_dots }
-import ./scanner { Scanner, fault_shows_later }
+import ./scanner { Scanner }
 import ./serials { Serials }
 
 part proofs/codebook
@@ -125,7 +124,6 @@ fn Codebook.misread_at_wrong_length(self, row: [Dot]) -> Misread {
   claim @is_misread(row, result)
 
   proof marker_takes_room(@ranking.scanner.rules, [], @ranking.length)
-  proof faults_wait_for_the_end(@ranking.scanner.rules, row)
   length = @ranking.length
   _ = @ranking.scanner.scan(row) catch fault {
     if fault.end <= length { return :illegal(fault) }

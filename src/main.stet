@@ -110,9 +110,6 @@ fn print_counts(scanner: Scanner, longest: Size) {
 
   var census = Census(scanner)
   while census.length < longest {
-    invariant census.scanner == scanner and census.length <= longest
-    invariant io.printed() == count_lines(scanner.rules, census.length)
-
     census.lengthen()
     print_count(census)
   }

@@ -120,8 +120,6 @@ fn Ranking.ways_after_light(self, state: State, left: Size) -> Nat {
   claim result.value() == ways(@scanner.rules, state_after(@scanner.rules, state, :light), left)
   claim never panics
 
-  prove leads_into(@scanner.rules, state, @layers[left])
-  prove has_right_counts(@scanner.rules, @layers[left], left)
   ways_from(@layers[left], @scanner.step(state, :light))
 }
 

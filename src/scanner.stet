@@ -112,9 +112,7 @@ pub fn Scanner.scan(self, row: [Dot]) -> State {
     // The state sums up the dots so far, which have broken no rule.
     invariant describes(@rules, row[..at], state)
 
-    prove row[..at + 1] == row[..at] + [dot]
     proof step_is_right(@rules, row[..at], state, dot)
-    prove if is_legal_so_far(@rules, row) { is_legal_so_far(@rules, row[..at + 1]) }
 
     if @problem_with(state, dot) is some(problem) {
       fault = @locate(problem, state, at)
@@ -138,9 +136,5 @@ pub fn Scanner.check(self, row: [Dot]) {
   }
 
   state = @scan(row)
-  if @problem_at_end(state) is some(problem) {
-    fault = @locate(problem, state, row.size)
-    proof fault_is_first(@rules, row, row.size, state, fault)
-    fail fault
-  }
+  if @problem_at_end(state) is some(problem) { fail @locate(problem, state, row.size) }
 }

@@ -1,21 +1,5 @@
 part of scanner
 
-// No fault shows in a beginning that's legal so far.
-pub proof fn fault_shows_later(rules: Rules, row: [Dot], size: Int, fault: Fault) {
-  require 0 <= size <= row.size, is_legal_so_far(rules, row[..size]), is_fault(rules, row, fault)
-  claim shows_at(fault) >= size
-
-  beginning = row[..size]
-  if shows_at(fault) >= size { return }
-  match fault.problem {
-    :marker_missing => { prove beginning[fault.start] == rules.marker[fault.start] }
-    :marker_repeated => { prove has_marker_at(rules, beginning, fault.start) }
-    :too_thin(_) => { prove is_run(beginning, fault.start, fault.end) }
-    :too_wide(_) => { prove is_solid(beginning, fault.start, fault.end) }
-    :too_much_ink => { prove ink_in(row[..fault.end]) <= ink_in(beginning) }
-  }
-}
-
 // The faults that show at this index, in terms of the state after the dots before it.
 spec fn state_shows(rules: Rules, row: [Dot], at: Int, state: State, fault: Fault) -> Bool {
   next = row.get(at)
@@ -41,7 +25,6 @@ proof fn state_shows_faults(rules: Rules, row: [Dot], at: Int, state: State, fau
   require 0 <= at <= row.size, describes(rules, row[..at], state), shows_at(fault) == at
   claim is_fault(rules, row, fault) == state_shows(rules, row, at, state, fault)
 
-  if at < row.size { prove row[..at + 1] == row[..at] + [row[at]] }
   match fault.problem {
     :marker_missing | :too_much_ink => {}
     :marker_repeated => if at < row.size { overlap_finds_marker(rules, row[..at], state, row[at]) }
@@ -62,12 +45,11 @@ proof fn fault_is_first(rules: Rules, row: [Dot], at: Int, state: State, fault: 
 
   claim is_first_fault(rules, row, fault)
 
+  // What the state shows is a fault of the row.
   state_shows_faults(rules, row, at, state, fault)
-  beginning_is_legal(rules, row[..at], fault.end - 1)
+
+  // No other fault shows sooner, and the state shows any that ties with this one.
   prove every other: Fault {
     if is_fault(rules, row, other) { other == fault or goes_before(fault, other) }
-  } by {
-    fault_shows_later(rules, row, at, other)
-    if shows_at(other) == at { state_shows_faults(rules, row, at, state, other) }
   }
 }

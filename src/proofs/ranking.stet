@@ -101,7 +101,6 @@ proof fn parting_decides_rank(rules: Rules, a: [Dot], b: [Dot], size: Int) {
   if a[size] == b[size] {
     parting_decides_rank(rules, a, b, size + 1)
   } else {
-    prove sorts_before(a, b) == (a[size] == Dot.light)
     rank_lies_in_block(rules, a, size + 1)
     rank_lies_in_block(rules, b, size + 1)
   }
