@@ -21,10 +21,10 @@
 5. The chosen length has enough patterns for my range, and no shorter length has.
 6. A row is never decoded unless it's the pattern of a serial in my range.
 7. An illegal row is rejected with the position at fault.
+8. Serials take the patterns in dictionary order, with light before dark, starting from the range's
+   first. Sheets that are already printed depend on this order.
 
 ## Other rules
-- Serials take the patterns in dictionary order, with light before dark, starting from the range's
-  first. Sheets that are already printed depend on this order.
 - All four rules have to be given. A single width, as in `--bars 3`, means exactly that width.
 - A marker is refused unless it's legal so far. Its last bar or space may be too thin by itself,
   since the dots after it can widen it.

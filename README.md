@@ -48,19 +48,37 @@ grow with the length, the ink and the widths. With the widths above, 128-bit ser
 
 ## What's proved, and what's only tested
 
-These are proved for any rules and any range, as long as memory lasts. src/legality.stet defines
-"legal" for them.
-- Every serial in the range becomes a legal pattern, which decodes to the same number. So the start
-  marker never appears elsewhere in a pattern. A serial outside the range gets no pattern.
-- No other row decodes to that serial, and a row that's illegal or unused is rejected.
-- The count at each length is exactly the number of legal patterns.
-- The chosen length is the shortest with enough patterns. The search always ends, and gives up only
-  if no length has enough.
-- When a row is rejected for breaking a rule, the dots that are named do break it, and no rule is
-  broken before the last of them. The position is right too for a row that's too short or too long,
-  has a character that isn't a dot, or is past the last serial's pattern.
+These are proved for any rules and any range. src/legality.stet defines "legal", dictionary order
+and the order of faults for them.
+- **Serials come back.** The text of every serial in the range becomes the text of a legal pattern,
+  so the start marker never appears elsewhere in it. Decoding that gives the same digits, without
+  any leading zeros. No other text gets a pattern.
+- **Nothing else decodes.** No other row decodes to that serial, and a row that's illegal, unused or
+  of the wrong length is rejected. `check` accepts exactly the legal rows.
+- **The order is fixed.** Serials take the patterns in dictionary order, with light before dark. The
+  range's first serial has the first pattern, and none is skipped.
+- **Counts are exact.** `count` prints each length in turn, with its number of legal patterns.
+- **The length is the shortest** with enough patterns, both as `shortest` prints it and as `encode`
+  and `decode` use it. The search always ends, and gives up only if no length has enough.
+- **The right fault is reported.** It's a real fault, and the one that NOTES.md puts first, even if
+  two show at one dot or the length is wrong too. The message names its dots, counted from 1.
+- **Options mean what they say.** Widths and a range that are accepted have the values that were
+  written, and the rules are built from the options as given. A range is refused only if it's
+  malformed or backward, and a marker only if it's malformed or already breaks a rule.
+- **No row or serial causes a crash or an endless loop,** and nor does working out the counts for
+  `encode` and `decode`.
 
-The command line around that is only tested: reading options, serials and lines, the wording of
-messages and their counting from 1, printing, and exit codes. So is the choice of which fault to
-report for a row that has the wrong length and also breaks a rule. The tests also compare the
-program with a model that tries every short row.
+The proofs suppose that memory lasts, including the stack for converting huge numbers, and that no
+length passes 2^56 dots. They say nothing about time. If spaces may be billions of dots wide, it can
+take very long to find that no length has enough patterns.
+
+They stop at one operand or line, and its answer. These are only tested:
+- splitting the command line into options and operands, reading `--ink` and `--up-to`, and which
+  spellings of a width are accepted
+- running the command that was asked for, with its options
+- splitting the input into lines, printing their answers in order, and stopping at a rejected one
+- the rest of each message, including the words for the rule that was broken, and the exit codes
+
+The tests also compare the program with a separate model that tries every short row, for its
+verdict, its fault and its serial. They pin the patterns of a million serials too, in case a change
+to the definition of "legal" should renumber printed sheets.
