@@ -144,6 +144,11 @@ fn codebook_for(scanner: Scanner, serials: Serials) -> Codebook {
 }
 
 fn run(options: Options) {
+  // Lost output is never passed over. All of it goes through with_stdout, which only returns if
+  // none was lost.
+  claim never uses Console except [io.with_stdout]
+  claim fails io.Error(_) or Stdout.write never called or last io.with_stdout returned _
+
   scanner = scanner_for(options)
   match options.command {
     :check(rows) => answer_each(rows, text => check_row(scanner, text))

@@ -24,8 +24,33 @@ on_full_disk() {
   echo 'stripes: "standard output": the disk is full' | cmp - errors
 }
 
-# To report the rejected line would say that the answers before it were written.
-printf '1\n2\n\n' | on_full_disk encode --serials 0-9
+# on_closed_pipe COMMAND...
+on_closed_pipe() {
+  { stripes "$@" || echo "exit code $?" >&2; } 2> errors | head -n 1 > /dev/null
+  echo 'exit code 141' | cmp - errors
+}
 
-# It stops, and doesn't go on working out answers that are lost.
-yes 1 | on_full_disk encode --serials 0-9
+# try_answers INPUT COMMAND...
+try_answers() {
+  input=$1
+  shift
+  on_full_disk "$@" "$input"
+  echo "$input" | on_full_disk "$@"
+
+  # To report the rejected input would say that the answers before it were written.
+  on_full_disk "$@" "$input" x
+  printf '%s\n' "$input" "$input" '' | on_full_disk "$@"
+
+  # It stops, and doesn't go on working out answers that are lost.
+  yes "$input" | on_full_disk "$@"
+  yes "$input" | on_closed_pipe "$@"
+}
+
+try_answers 1111100 check
+try_answers 1 encode --serials 0-9
+try_answers 11111000011100 decode --serials 0-9
+
+on_full_disk shortest --serials 0-9
+on_full_disk count --up-to 1
+on_full_disk count --up-to 1000000000000
+on_closed_pipe count --up-to 1000000000000
