@@ -37,7 +37,9 @@ Build it with `stet build -o tmp/stripes`. Then:
 With no operands, `encode`, `decode` and `check` read a line at a time from standard input. They
 stop at the first input that they reject. Dots are counted from 1.
 
-The exit code is 1 for a rejected input or a range that no length can hold, and 2 for a bad option.
+The exit code is 1 for a rejected input or a range that no length can hold. It's 2 for a bad option,
+input that can't be read or output that can't be written. Lost output stops the run, and is reported
+in place of any rejected input. A closed pipe, as after `| head`, ends it quietly with 141.
 
 Decode with the same rules and range that you encoded with, since changing either can change every
 pattern. There's no checksum, so a misread row that's still legal may decode to another serial.

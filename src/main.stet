@@ -82,19 +82,29 @@ fn scanner_for(options: Options) -> Scanner {
   scanner
 }
 
-// Prints a line for each operand, or if there are none, for each line of standard input. It stops
-// at the first that's rejected, so that line N of the output is always the answer to input N.
-fn answer_each(operands: [Text], answer: fn([u8]) -> Text fails Rejection) {
+// Handles each operand, or if there are none, each line of standard input, until one is rejected.
+fn for_each_input(operands: [Text], handle: fn([u8]) fails Rejection | io.Error) {
   for at, operand in operands {
-    Console.print(answer(operand) catch e { fail Failure.rejected("operand {at + 1}: {e.reason}") })
+    handle(operand) catch Rejection(e) { fail Failure.rejected("operand {at + 1}: {e.reason}") }
   }
 
   if not operands.is_empty() { return }
   var line_number = 0
   io.each_stdin_line(line => {
     line_number += 1
-    Console.print(answer(line) catch e { fail Failure.rejected("line {line_number}: {e.reason}") })
+    handle(line) catch Rejection(e) { fail Failure.rejected("line {line_number}: {e.reason}") }
   })
+}
+
+// Prints a line for each input, so that line N of the output is always the answer to input N.
+fn answer_each(operands: [Text], answer: fn([u8]) -> Text fails Rejection) {
+  // To name a rejected input implies that the earlier answers were written, so that has to wait.
+  var rejection: Failure? = none
+  io.with_stdout(add => {
+    for_each_input(operands, input => add("{answer(input)}\n")) catch Failure(e) { rejection = e }
+  })
+
+  if rejection is some(failure) { fail failure }
 }
 
 spec fn count_line(rules: Rules, length: Int) -> [u8] {
@@ -106,7 +116,8 @@ spec fn count_lines(rules: Rules, longest: Int) -> [u8] {
 }
 
 fn print_counts(scanner: Scanner, longest: Size) {
-  claim io.printed() == count_lines(scanner.rules, longest)
+  claim if succeeds { io.printed() == count_lines(scanner.rules, longest) }
+  claim if fails { io.with_stdout failed _ }
 
   var census = Census(scanner)
   while census.length < longest {
@@ -115,7 +126,9 @@ fn print_counts(scanner: Scanner, longest: Size) {
   }
 }
 
-fn print_count(census: Census) { Console.print("{census.length} {census.count()}") }
+fn print_count(census: Census) {
+  io.with_stdout(add => add("{census.length} {census.count()}\n"))
+}
 
 fn no_room(serials: Serials, too_few: TooFew) -> Failure {
   :rejected(
@@ -133,7 +146,7 @@ fn print_shortest(scanner: Scanner, serials: Serials) {
   }
 
   claim if fails {
-    every length: Size { not has_room(scanner.rules, length, serials) }
+    io.with_stdout failed _ or every length: Size { not has_room(scanner.rules, length, serials) }
   }
 
   print_count(census.shortest(scanner, serials.count()) catch e { fail no_room(serials, e) })
