@@ -62,8 +62,10 @@ pub fn Census.lengthen(edit self) {
   }
 
   @rows = longer
-  @length += 1
+  @length = Size.of(@length + 1) else length_overflowed()
 }
+
+pub fn length_overflowed() -> never { panic("a row has at most 2^56 dots") }
 
 fn add_rows(edit rows: Map<State, Nat>, reached: State?, count: Nat) {
   claim every rules: Rules {

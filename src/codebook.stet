@@ -79,7 +79,7 @@ pub fn Codebook.new(scanner: Scanner, serials: Serials) -> Codebook {
     every length: Size { not has_room(scanner.rules, length, serials) }
   }
 
-  claim never panics except [census.Census.lengthen]  // A length over 2^56 would overflow there.
+  claim never panics except [census.length_overflowed]
   claim terminates
 
   length = census.shortest(scanner, serials.count()).length
