@@ -60,6 +60,10 @@ spec fn Options.gives(self, rules: Rules) -> Bool {
     and spells(@marker, rules.marker)
 }
 
+spec fn Options.gives_book(self, numbering: Numbering, book: Codebook) -> Bool {
+  @gives(book.ranking.scanner.rules) and book.serials == numbering.serials
+}
+
 fn scanner_for(options: Options) -> Scanner {
   claim if succeeds {
     options.gives(result.rules) and is_legal_so_far(result.rules, result.rules.marker)
@@ -161,6 +165,24 @@ fn run(options: Options) {
   // none was lost.
   claim never uses Console except [io.with_stdout]
   claim fails io.Error(_) or Stdout.write never called or last io.with_stdout returned _
+
+  // Only the command that was asked for is run, and it gets the user's own options.
+  claim before check_row(used, _) { options.gives(used.rules) and options.command is :check(_) }
+  claim before print_counts(used, up_to) {
+    options.gives(used.rules) and options.command == :count(Lengths { up_to })
+  }
+
+  claim before print_shortest(used, serials) {
+    options.gives(used.rules) and options.command == :shortest(Numbering { serials })
+  }
+
+  claim before encode_serial(book, _) {
+    options.command is :encode(_, numbering) and options.gives_book(numbering, book)
+  }
+
+  claim before decode_row(book, _) {
+    options.command is :decode(_, numbering) and options.gives_book(numbering, book)
+  }
 
   scanner = scanner_for(options)
   match options.command {
