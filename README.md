@@ -66,8 +66,8 @@ and the order of faults for them.
   two show at one dot or the length is wrong too. The message names its dots, counted from 1.
 - **Options mean what they say.** Widths and a range that are accepted have the values that were
   written. No command runs but the one that was asked for, and it gets the rules, range or length
-  that were given. A range is refused only if it's malformed or backward, and a marker only if it's
-  malformed or already breaks a rule.
+  that were given. A range is refused only if it's malformed or backward, widths only for that or
+  for being 0 or over 2^56, and a marker only if it's malformed or already breaks a rule.
 - **No row or serial causes a crash or an endless loop,** and nor does working out the counts for
   `encode` and `decode`.
 
@@ -76,8 +76,7 @@ length passes 2^56 dots. They say nothing about time. If spaces may be billions 
 take very long to find that no length has enough patterns.
 
 They stop at one operand or line, and its answer. These are only tested:
-- splitting the command line into options and operands, reading `--ink` and `--up-to`, and which
-  spellings of a width are accepted
+- splitting the command line into options and operands, and reading `--ink` and `--up-to`
 - that the command runs at all, and is handed its operands
 - splitting the input into lines, printing their answers in order, and stopping at a rejected one
 - the rest of each message, including the words for the rule that was broken, and the exit codes

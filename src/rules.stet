@@ -1,6 +1,7 @@
 // What the engineers ask of a pattern.
 import ./dots { Dot }
 import ./marker { Marker }
+import ./serials { is_number }
 
 // How many dots wide a bar or a space may be.
 pub data Widths { min: Size, max: Size } where 1 <= min <= max
@@ -18,11 +19,19 @@ pub Widths is FromText {
       widths.min == value_of_digits(from, 10) and widths.max == value_of_digits(to else from, 10)
     }
 
+    claim (result is not none) == are_widths(text.cut('-').0, text.cut('-').1 else text)
+
     (low, high) = text.cut('-')
     thinnest = try Size.of(try low.parse_digits(10))
     widest = try Size.of(try (high else low).parse_digits(10))
     if 1 <= thinnest <= widest { Widths { min: thinnest, max: widest } } else { none }
   }
+}
+
+spec fn are_widths(from: [u8], to: [u8]) -> Bool {
+  is_number(from)
+    and is_number(to)
+    and 1 <= value_of_digits(from, 10) <= value_of_digits(to, 10) <= 1 << 56
 }
 
 pub data Rules { bars: Widths, spaces: Widths, ink: Size, marker: Marker }
