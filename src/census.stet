@@ -115,6 +115,7 @@ pub fn shortest(scanner: Scanner, needed: Nat) -> Census {
   claim if fails too_few {
     too_few.most.value() < needed.value()
       and every length: Size { pattern_count(scanner.rules, length) <= too_few.most.value() }
+      and any length: Size { pattern_count(scanner.rules, length) == too_few.most.value() }
   }
 
   var census = Census(scanner), most = Nat.zero()
@@ -123,6 +124,12 @@ pub fn shortest(scanner: Scanner, needed: Nat) -> Census {
     invariant every shorter in 0..census.length {
       pattern_count(scanner.rules, shorter) < needed.value()
         and pattern_count(scanner.rules, shorter) <= most.value()
+    }
+
+    invariant if census.length == 0 {
+      most.value() == 0
+    } else {
+      any shorter in 0..census.length { pattern_count(scanner.rules, shorter) == most.value() }
     }
 
     decreases (scanner.rules.ink + 1) * (scanner.rules.spaces.max + 1) - census.length
