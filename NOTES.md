@@ -26,6 +26,7 @@
 
 ## Other rules
 - All four rules have to be given. A single width, as in `--bars 3`, means exactly that width.
+- An option that's given twice takes its last value, so two `--serials` aren't joined.
 - A marker is refused unless it's legal so far. Its last bar or space may be too thin by itself,
   since the dots after it can widen it.
 - A serial is decimal digits only, and may have leading zeros. It's printed without them.

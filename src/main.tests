@@ -190,6 +190,14 @@ test "a malformed option is refused before anything is printed" with scenarios {
   })
 }
 
+test "an option that's given twice takes its last value" with scenarios {
+  with_tool(() => {
+    expect stripes("shortest --serials 0-3 --serials 5-5") == printed("6 1\n")
+    expect stripes("check --ink 5 11110011")
+      == rejected("operand 1: dot 8: the ink budget of 5 dots is exceeded")
+  })
+}
+
 test "all four rules have to be given" with scenarios {
   with_tool(() => {
     given = ["--bars 2", "--spaces 1", "--ink 2", "--marker 110"]
