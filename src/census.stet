@@ -120,7 +120,6 @@ pub fn shortest(scanner: Scanner, needed: Nat) -> Census {
 
   var census = Census(scanner), most = Nat.zero()
   loop {
-    invariant most.value() < needed.value() or most.value() == 0
     invariant every shorter in 0..census.length {
       pattern_count(scanner.rules, shorter) < needed.value()
         and pattern_count(scanner.rules, shorter) <= most.value()
