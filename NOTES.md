@@ -1,14 +1,21 @@
 # Notes
 
 ## Open questions about the spec
+- **Does the blank paper after a pattern count as light dots?** Taken as no, so a reader has to know
+  the length. A pattern may end in a bar or a space, and those at its edges obey the limits like any
+  other. In README.md's example, 573 of the 10,000 patterns end in `11111`, which with the paper
+  looks like a second marker. Ruling those out would renumber the serials.
+- **Can a sheet be read backward?** Taken as no. In that example, 510 rows decode to another serial
+  when they're reversed, as 16 does to 4279. Forbidding the reversed marker would stop that, and
+  would renumber the serials too.
+- **How many dots fit in a row?** Taken as any number, so every length is tried, and some rules take
+  minutes or gigabytes (README.md has examples). Given the print head's width, the search could stop
+  there and say that the range doesn't fit.
 - **Is the start marker subject to the limits?** Taken as yes, since the same head prints it. It
   counts toward the length and the ink, and its last bar or space runs on into the dots after it. A
   marker that breaks a limit on purpose, as some sync words do, is refused.
 - **Is the ink budget for the whole pattern?** Taken as yes: it's the most dark dots in one row,
   and not a share of the row or a limit on a sliding window.
-- **What happens at the edges?** The first and last bar or space obey the limits like any other, and
-  a pattern may end in either. The paper around it isn't part of it, so a reader has to know the
-  length, and the marker isn't looked for across an edge or backward.
 - **What's wrong with a short row that stops inside the marker, or in a bar or space that's still
   too thin?** `decode` says that it ends too soon, since more dots could mend it. `check` knows no
   length, so it reports the missing marker, at the same dot, or the thin bar or space.
@@ -23,6 +30,7 @@
 7. An illegal row is rejected with the position at fault.
 8. Serials take the patterns in dictionary order, with light before dark, starting from the range's
    first. Sheets that are already printed depend on this order.
+9. If a run succeeds or names a rejected input, all the answers before that were written.
 
 ## Other rules
 - All four rules have to be given. A single width, as in `--bars 3`, means exactly that width.

@@ -44,9 +44,18 @@ in place of any rejected input. A closed pipe, as after `| head`, ends it quietl
 Decode with the same rules and range that you encoded with, since changing either can change every
 pattern. There's no checksum, so a misread row that's still legal may decode to another serial.
 
-A million seven-digit serials convert in about a second. The counts that `encode` and `decode` keep
-grow with the length, the ink and the widths. With the widths above, 128-bit serials take about
-15 MB, and 1,024-bit ones over 1 GB.
+## Time and memory
+
+A million seven-digit serials convert in about a second. What costs more is long patterns:
+- The counts that `encode` and `decode` keep grow as the length times the ink times the widths. With
+  the widths above, 128-bit serials take about 15 MB, and 1,024-bit ones over 1 GB. With widths of
+  8-40, 128-bit ones take 900 MB.
+- Little ink and wide spaces make even a small range long. With `--ink 8 --spaces 2-10000` in the
+  rules above, 0-9999 needs 5,009 dots and 5 GB. `shortest` needs little memory, so ask it first.
+- To find that a range can't fit, the search tries every length that the ink and the spaces allow.
+  With those same rules, 0-999999 takes 10 seconds to refuse, and four times that if spaces may be
+  twice as wide. A huge budget can be slow too: `--bars 2-3 --spaces 2 --marker 111` never has two
+  patterns of one length, which takes a minute to find with an `--ink` of a billion.
 
 ## What's proved, and what's only tested
 
@@ -61,7 +70,8 @@ and the order of faults for them.
   range's first serial has the first pattern, and none is skipped.
 - **Counts are exact.** `count` prints each length in turn, with its number of legal patterns.
 - **The length is the shortest** with enough patterns, both as `shortest` prints it and as `encode`
-  and `decode` use it. The search always ends, and gives up only if no length has enough.
+  and `decode` use it. The search always ends, and gives up only if no length has enough. It has
+  then found the most that any length has.
 - **The right fault is reported.** It's a real fault, and the one that NOTES.md puts first, even if
   two show at one dot or the length is wrong too. The message names its dots, counted from 1.
 - **Options mean what they say.** Widths and a range that are accepted have the values that were
@@ -70,15 +80,17 @@ and the order of faults for them.
   for being 0 or over 2^56, and a marker only if it's malformed or already breaks a rule.
 - **No row or serial causes a crash or an endless loop,** and nor does working out the counts for
   `encode` and `decode`.
+- **Lost output isn't passed over.** A command only succeeds or rejects an input once the library
+  has confirmed that all it printed was written.
 
 The proofs suppose that memory lasts, including the stack for converting huge numbers, and that no
-length passes 2^56 dots. They say nothing about time. If spaces may be billions of dots wide, it can
-take very long to find that no length has enough patterns.
+length passes 2^56 dots. They say nothing about time.
 
-They stop at one operand or line, and its answer. These are only tested:
+These are only tested:
 - splitting the command line into options and operands, and reading `--ink` and `--up-to`
 - that the command runs at all, and is handed its operands
 - splitting the input into lines, printing their answers in order, and stopping at a rejected one
+- stopping soon after output is lost
 - the rest of each message, including the words for the rule that was broken, and the exit codes
 
 The tests also compare the program with a separate model that tries every short row, for its
