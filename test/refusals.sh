@@ -1,0 +1,29 @@
+#!/bin/sh
+# Tries the built program, $PROGRAM, on ranges that don't fit, where a huge number stands for "no
+# limit". Each refusal takes a few seconds at most, and the timeout leaves room for a slow machine.
+set -eu
+
+fail() {
+  echo "$1"
+  exit 1
+}
+
+# refuses NEEDED MAX_LENGTH MOST COMMAND...
+refuses() {
+  message="too few patterns: the range needs $1, and no length up to $2 has over $3"
+  shift 3
+  code=0
+  echo 0 | timeout 30 "$PROGRAM" "$@" > output 2> errors || code=$?
+  [ "$code" != 124 ] || fail "$*: no answer in 30 seconds"
+  [ "$code" = 1 ] || fail "$*: expected exit code 1, but got $code"
+  [ ! -s output ] || fail "$*: expected nothing to be printed"
+  echo "stripes: $message" | cmp - errors
+}
+
+for command in shortest encode decode; do
+  refuses 10 10000 1 \
+    "$command" --bars 2 --spaces 2-3 --ink 1000000000 --marker 11000 --serials 0-9
+done
+
+refuses 1000000 10000 9992 \
+  shortest --bars 2-5 --spaces 2-1000000 --ink 7 --marker 1111100 --serials 0-999999
