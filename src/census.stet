@@ -95,17 +95,26 @@ pub fn Census.count(self) -> Nat {
   total
 }
 
-// No length has enough patterns. This is the most that any has.
+// The most dots that a pattern may have, which is the width of the print head.
+pub type MaxLength = Int where 1 <= it <= 1_000_000
+
+// No length up to the maximum has enough patterns. This is the most that any of them has.
 pub data TooFew { most: Nat }
+
+pub spec fn is_highest_count(rules: Rules, max_length: Int, count: Int) -> Bool {
+  (every length in 0..max_length + 1 { pattern_count(rules, length) <= count })
+    and any length in 1..max_length + 1 { pattern_count(rules, length) == count }
+}
 
 // Returns the census at the shortest length that has at least this many patterns.
 //
 // Counts can fall as well as rise with the length, so it tries each in turn. The ink budget and the
 // widest space limit how long a row can be, so it runs out of rows in the end.
-pub fn shortest(scanner: Scanner, needed: Nat) -> Census {
+pub fn shortest(scanner: Scanner, needed: Nat, max_length: MaxLength) -> Census {
   claim terminates
   claim if succeeds {
     result.scanner == scanner
+      and result.length <= max_length
       and pattern_count(scanner.rules, result.length) >= needed.value()
       and every shorter in 0..result.length {
         pattern_count(scanner.rules, shorter) < needed.value()
@@ -114,8 +123,7 @@ pub fn shortest(scanner: Scanner, needed: Nat) -> Census {
 
   claim if fails too_few {
     too_few.most.value() < needed.value()
-      and every length: Size { pattern_count(scanner.rules, length) <= too_few.most.value() }
-      and any length: Size { pattern_count(scanner.rules, length) == too_few.most.value() }
+      and is_highest_count(scanner.rules, max_length, too_few.most.value())
   }
 
   var census = Census(scanner), most = Nat.zero()

@@ -36,7 +36,7 @@ test "the shortest length is the first at which the model has enough" {
     for length in 0..=10 {
       count = model.patterns(length).size
       for needed in most + 1..=count {
-        expect shortest(scanner, Nat.from_u64(u64(needed))).length == length
+        expect shortest(scanner, Nat.from_u64(u64(needed)), 10_000).length == length
       }
 
       most = max(most, count)
@@ -53,8 +53,8 @@ test "the search ends when the ink runs out" {
   })
 
   // A later bar of 5 can only come last, so no length has more than one pattern.
-  expect shortest(scanner, Nat.from_u64(1)).length == 11
-  expect shortest(scanner, Nat.from_u64(2)) fails TooFew { most: Nat.from_u64(1) }
+  expect shortest(scanner, Nat.from_u64(1), 10_000).length == 11
+  expect shortest(scanner, Nat.from_u64(2), 10_000) fails TooFew { most: Nat.from_u64(1) }
 }
 
 test "a length is found even though shorter and longer ones have no patterns" {
@@ -67,5 +67,5 @@ test "a length is found even though shorter and longer ones have no patterns" {
 
   expect [11, 13, 16, 17, 19].map(length => count_at(scanner.rules, length))
     == ["1", "0", "1", "2", "0"]
-  expect shortest(scanner, Nat.from_u64(2)).length == 17
+  expect shortest(scanner, Nat.from_u64(2), 10_000).length == 17
 }

@@ -1,7 +1,7 @@
 // Converts between serial numbers and patterns. The range's first serial has the first pattern of
 // the shortest length that's enough, the next has the second, and so on.
 import big { Nat }
-import ./census
+import ./census { MaxLength, is_highest_count }
 import ./dots { Dot }
 import ./legality {
   endings, is_fault, is_first_fault, is_legal, pattern_count, rank_of, shows_at, sorts_before,
@@ -22,6 +22,10 @@ pub type Codebook { pub readonly serials: Serials, pub readonly ranking: Ranking
 
 pub spec fn has_room(rules: Rules, length: Int, serials: Serials) -> Bool {
   pattern_count(rules, length) > serials.last.value() - serials.first.value()
+}
+
+pub spec fn fits_within(rules: Rules, max_length: Int, serials: Serials) -> Bool {
+  any length in 0..max_length + 1 { has_room(rules, length, serials) }
 }
 
 pub spec fn Codebook.has_serial(self, serial: Int) -> Bool {
@@ -69,20 +73,26 @@ pub spec fn Codebook.is_misread(self, row: [Dot], misread: Misread) -> Bool {
   }
 }
 
-// Fails with TooFew if no length has enough patterns.
-pub fn Codebook.new(scanner: Scanner, serials: Serials) -> Codebook {
+// Fails with TooFew if no length up to the maximum has enough patterns.
+pub fn Codebook.new(scanner: Scanner, serials: Serials, max_length: MaxLength) -> Codebook {
   claim if succeeds {
-    result.ranking.scanner == scanner and result.serials == serials
+    result.ranking.scanner == scanner
+      and result.serials == serials
+      and result.ranking.length <= max_length
   }
 
-  claim if fails {
-    every length: Size { not has_room(scanner.rules, length, serials) }
+  claim if fails too_few {
+    not fits_within(scanner.rules, max_length, serials)
+      and is_highest_count(scanner.rules, max_length, too_few.most.value())
   }
+
+  // A Ranking can take gigabytes, so none is built for a range that's refused.
+  claim if fails { Ranking.new never called }
 
   claim never panics except [census.length_overflowed]
   claim terminates
 
-  length = census.shortest(scanner, serials.count()).length
+  length = census.shortest(scanner, serials.count(), max_length).length
   Codebook { serials, ranking: Ranking(scanner, length) }
 }
 
@@ -214,4 +224,16 @@ pub proof fn no_pattern_is_skipped(book: Codebook, row: [Dot], serial: Nat) {
   }
 
   if book.decode(row) returns decoded { nothing_else_decodes(book, row, decoded) }
+}
+
+// The rules and the range settle the length and every pattern. So the maximum length can change
+// neither, and a sheet can be decoded without knowing which print head it was made for.
+pub proof fn rules_and_range_settle_patterns(book: Codebook, other: Codebook, serial: Nat) {
+  require book.ranking.scanner.rules == other.ranking.scanner.rules, book.serials == other.serials
+  claim book.ranking.length == other.ranking.length
+  claim book.encode(serial) == other.encode(serial)
+
+  if book.encode(serial) is some(row) and other.encode(serial) is some(other_row) {
+    ranks_are_distinct(book.ranking.scanner.rules, row, other_row)
+  }
 }

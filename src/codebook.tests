@@ -35,7 +35,8 @@ test "just the first patterns of the shortest length decode, and other rows have
     for count in [1, 2, 7] {
       length = by_length.find_where(patterns => patterns.size >= count) else continue
       used = by_length[length][..count]
-      book = Codebook(Scanner(model.rules()), Serials { first: nat(50), last: nat(49 + count) })
+      serials = Serials { first: nat(50), last: nat(49 + count) }
+      book = Codebook(Scanner(model.rules()), serials, 10_000)
       expect book.encode(nat(49)) is none and book.encode(nat(50 + count)) is none
       for size in 0..=length + 2 {
         for row in all_rows(size) {
@@ -60,7 +61,7 @@ test "a wide serial survives, and a row with one dot changed never passes for it
   }
 
   serials = Serials { first: nat(1).shl(80), last: nat(3).shl(80) }
-  book = Codebook(Scanner(rules), serials)
+  book = Codebook(Scanner(rules), serials, 10_000)
   for serial in [serials.first, nat(1).shl(81).add(nat(12345)), serials.last] {
     row = book.encode(serial) else panic("it's in the range")
     expect book.decode(row) == serial

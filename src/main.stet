@@ -3,8 +3,8 @@ import cli
 import io
 import system
 import ./answers { Rejection, check_row, decode_row, encode_serial, parse_row }
-import ./census { Census, TooFew }
-import ./codebook { Codebook, has_room }
+import ./census { Census, MaxLength, TooFew }
+import ./codebook { Codebook, fits_within, has_room }
 import ./dots { spells }
 import ./legality { is_legal_so_far, pattern_count }
 import ./rules { Rules, Widths }
@@ -45,10 +45,13 @@ data Lengths {
 Lengths is cli.Cli { up_to as "--up-to N" }
 
 data Numbering {
-  serials: Serials,  // the serial numbers to hold, including both ends
+  serials: Serials,                // the serial numbers to hold, including both ends
+  max_length: MaxLength = 10_000,  // the most dots in a pattern, including the marker's
 }
 
-Numbering is cli.Cli { serials as "--serials FIRST-LAST" }
+Numbering is cli.Cli {
+  serials as "--serials FIRST-LAST", max_length as "--max-length N"
+}
 
 // The ways that a run can fail. Each holds the message for the user.
 type Failure = rejected(Text) | bad_option(Text)
@@ -61,7 +64,16 @@ spec fn Options.gives(self, rules: Rules) -> Bool {
 }
 
 spec fn Options.gives_book(self, numbering: Numbering, book: Codebook) -> Bool {
-  @gives(book.ranking.scanner.rules) and book.serials == numbering.serials
+  @gives(book.ranking.scanner.rules)
+    and book.serials == numbering.serials
+    and book.ranking.length <= numbering.max_length
+}
+
+spec fn Command.numbering(self) -> Numbering? {
+  match self {
+    :shortest(numbering) | :encode(_, numbering) | :decode(_, numbering) => numbering
+    :check(_) | :count(_) => none
+  }
 }
 
 fn scanner_for(options: Options) -> Scanner {
@@ -140,24 +152,28 @@ fn no_room(serials: Serials, too_few: TooFew) -> Failure {
   )
 }
 
-fn print_shortest(scanner: Scanner, serials: Serials) {
+fn print_shortest(scanner: Scanner, serials: Serials, max_length: MaxLength) {
   claim if succeeds {
     any length: Size {
-      has_room(scanner.rules, length, serials)
+      length <= max_length
+        and has_room(scanner.rules, length, serials)
         and (every shorter in 0..length { not has_room(scanner.rules, shorter, serials) })
         and io.printed() == count_line(scanner.rules, length)
     }
   }
 
   claim if fails {
-    io.with_stdout failed _ or every length: Size { not has_room(scanner.rules, length, serials) }
+    io.with_stdout failed _ or not fits_within(scanner.rules, max_length, serials)
   }
 
-  print_count(census.shortest(scanner, serials.count()) catch e { fail no_room(serials, e) })
+  found = census.shortest(scanner, serials.count(), max_length) catch e { fail no_room(serials, e) }
+  print_count(found)
 }
 
-fn codebook_for(scanner: Scanner, serials: Serials) -> Codebook {
-  Codebook(scanner, serials) catch e { fail no_room(serials, e) }
+fn codebook_for(scanner: Scanner, serials: Serials, max_length: MaxLength) -> Codebook {
+  claim succeeds == fits_within(scanner.rules, max_length, serials)
+
+  Codebook(scanner, serials, max_length) catch e { fail no_room(serials, e) }
 }
 
 fn run(options: Options) {
@@ -172,8 +188,12 @@ fn run(options: Options) {
     options.gives(used.rules) and options.command == :count(Lengths { up_to })
   }
 
-  claim before print_shortest(used, serials) {
-    options.gives(used.rules) and options.command == :shortest(Numbering { serials })
+  claim before print_shortest(used, serials, max_length) {
+    options.gives(used.rules) and options.command == :shortest(Numbering { serials, max_length })
+  }
+
+  claim before codebook_for(used, serials, max_length) {
+    options.gives(used.rules) and options.command.numbering() == Numbering { serials, max_length }
   }
 
   claim before encode_serial(book, _) {
@@ -184,17 +204,23 @@ fn run(options: Options) {
     options.command is :decode(_, numbering) and options.gives_book(numbering, book)
   }
 
+  // However loose the rules are, no command counts rows that are longer than the user allowed.
+  claim before Census.lengthen(counted) {
+    (options.command is :count(lengths) and counted.length < lengths.up_to)
+      or (options.command.numbering() is some(numbering) and counted.length < numbering.max_length)
+  }
+
   scanner = scanner_for(options)
   match options.command {
     :check(rows) => answer_each(rows, text => check_row(scanner, text))
     :count(lengths) => print_counts(scanner, lengths.up_to)
-    :shortest(numbering) => print_shortest(scanner, numbering.serials)
+    :shortest(numbering) => print_shortest(scanner, numbering.serials, numbering.max_length)
     :encode(numbers, numbering) => {
-      book = codebook_for(scanner, numbering.serials)
+      book = codebook_for(scanner, numbering.serials, numbering.max_length)
       answer_each(numbers, text => encode_serial(book, text))
     }
     :decode(rows, numbering) => {
-      book = codebook_for(scanner, numbering.serials)
+      book = codebook_for(scanner, numbering.serials, numbering.max_length)
       answer_each(rows, text => decode_row(book, text))
     }
   }

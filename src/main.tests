@@ -190,6 +190,35 @@ test "a malformed option is refused before anything is printed" with scenarios {
   })
 }
 
+test "the maximum length is a whole number from 1 to a million" with scenarios {
+  with_tool(() => {
+    expect stripes("shortest --serials 0-3 --max-length 1000000") == printed("11 4\n")
+    one_dot = "--bars 1 --spaces 1 --ink 1 --marker 1 --serials 0-0"
+    expect run_command("shortest {one_dot} --max-length 1") == printed("1 1\n")
+
+    for command in ["shortest", "encode", "decode"] {
+      for number in ["0", "-1", "1000001"] {
+        expect stripes("{command} --serials 0-3 --max-length {number}")
+          == refused("--max-length must be 1 to 1000000 (see --help)")
+      }
+
+      for text in ["''", "x", "11.0", "1e3"] {
+        expect stripes("{command} --serials 0-3 --max-length {text}")
+          == refused("--max-length has to be an integer (see --help)")
+      }
+    }
+  })
+}
+
+test "count and check take no maximum length" with scenarios {
+  with_tool(() => {
+    for command in ["count --up-to 6", "check 111100"] {
+      expect stripes("{command} --max-length 6")
+        == refused("unknown option --max-length (see --help)")
+    }
+  })
+}
+
 test "an option that's given twice takes its last value" with scenarios {
   with_tool(() => {
     expect stripes("shortest --serials 0-3 --serials 5-5") == printed("6 1\n")
