@@ -8,9 +8,6 @@
 - **Can a sheet be read backward?** Taken as no. In that example, 510 rows decode to another serial
   when they're reversed, as 16 does to 4279. Forbidding the reversed marker would stop that, and
   would renumber the serials too.
-- **How many dots fit in a row?** Taken as any number, so every length is tried, and some rules take
-  minutes or gigabytes (README.md has examples). Given the print head's width, the search could stop
-  there and say that the range doesn't fit.
 - **Is the start marker subject to the limits?** Taken as yes, since the same head prints it. It
   counts toward the length and the ink, and its last bar or space runs on into the dots after it. A
   marker that breaks a limit on purpose, as some sync words do, is refused.
@@ -31,6 +28,11 @@
 8. Serials take the patterns in dictionary order, with light before dark, starting from the range's
    first. Sheets that are already printed depend on this order.
 9. If a run succeeds or names a rejected input, all the answers before that were written.
+10. No length that's chosen is over my maximum, and my range is refused as too large only if no
+    length up to the maximum holds it.
+11. For a range that fits, the maximum changes neither the length nor any serial's pattern.
+12. Refusing a range takes about as long as counting up to the maximum, or less, and about as little
+    memory. That goes for `encode` and `decode` too.
 
 ## Other rules
 - All four rules have to be given. A single width, as in `--bars 3`, means exactly that width.

@@ -108,8 +108,8 @@ pub spec fn is_highest_count(rules: Rules, max_length: Int, count: Int) -> Bool 
 
 // Returns the census at the shortest length that has at least this many patterns.
 //
-// Counts can fall as well as rise with the length, so it tries each in turn. The ink budget and the
-// widest space limit how long a row can be, so it runs out of rows in the end.
+// Counts can fall as well as rise with the length, so it tries each in turn. It gives up at the
+// maximum, or sooner if no row can go on.
 pub fn shortest(scanner: Scanner, needed: Nat, max_length: MaxLength) -> Census {
   claim terminates
   claim if succeeds {
@@ -128,6 +128,7 @@ pub fn shortest(scanner: Scanner, needed: Nat, max_length: MaxLength) -> Census 
 
   var census = Census(scanner), most = Nat.zero()
   loop {
+    invariant census.length <= max_length
     invariant every shorter in 0..census.length {
       pattern_count(scanner.rules, shorter) < needed.value()
         and pattern_count(scanner.rules, shorter) <= most.value()
@@ -139,12 +140,12 @@ pub fn shortest(scanner: Scanner, needed: Nat, max_length: MaxLength) -> Census 
       any shorter in 0..census.length { pattern_count(scanner.rules, shorter) == most.value() }
     }
 
-    decreases (scanner.rules.ink + 1) * (scanner.rules.spaces.max + 1) - census.length
+    decreases max_length - census.length
 
     count = census.count()
     if count.compare(needed) >= 0 { return census }
     if count.compare(most) > 0 { most = count }
-    if census.rows.is_empty() { fail TooFew { most } }
+    if census.length == max_length or census.rows.is_empty() { fail TooFew { most } }
     census.lengthen()
   }
 }

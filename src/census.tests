@@ -44,6 +44,20 @@ test "the shortest length is the first at which the model has enough" {
   }
 }
 
+test "up to each maximum, the search finds the model's highest count and refuses one more" {
+  for model in models() {
+    scanner = Scanner(model.rules())
+    counts = List.filled_by(11, length => model.patterns(length).size)
+    var best_length = 0
+    for max_length in 1..=10 {
+      if counts[max_length] > counts[best_length] { best_length = max_length }
+      most = Nat.from_u64(u64(counts[best_length]))
+      expect shortest(scanner, most, max_length).length == best_length
+      expect shortest(scanner, most.add(Nat.from_u64(1)), max_length) fails TooFew { most }
+    }
+  }
+}
+
 test "the search ends when the ink runs out" {
   scanner = Scanner(Rules {
     bars: Widths { min: 4, max: 5 },

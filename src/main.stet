@@ -146,9 +146,10 @@ fn print_count(census: Census) {
   io.with_stdout(add => add("{census.length} {census.count()}\n"))
 }
 
-fn no_room(serials: Serials, too_few: TooFew) -> Failure {
+fn no_room(serials: Serials, max_length: MaxLength, too_few: TooFew) -> Failure {
   :rejected(
-    "too few patterns: the range needs {serials.count()}, and no length has over {too_few.most}"
+    "too few patterns: the range needs {serials.count()}, "
+      + "and no length up to {max_length} has over {too_few.most}"
   )
 }
 
@@ -166,14 +167,17 @@ fn print_shortest(scanner: Scanner, serials: Serials, max_length: MaxLength) {
     io.with_stdout failed _ or not fits_within(scanner.rules, max_length, serials)
   }
 
-  found = census.shortest(scanner, serials.count(), max_length) catch e { fail no_room(serials, e) }
+  found = census.shortest(scanner, serials.count(), max_length) catch e {
+    fail no_room(serials, max_length, e)
+  }
+
   print_count(found)
 }
 
 fn codebook_for(scanner: Scanner, serials: Serials, max_length: MaxLength) -> Codebook {
   claim succeeds == fits_within(scanner.rules, max_length, serials)
 
-  Codebook(scanner, serials, max_length) catch e { fail no_room(serials, e) }
+  Codebook(scanner, serials, max_length) catch e { fail no_room(serials, max_length, e) }
 }
 
 fn run(options: Options) {

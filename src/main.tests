@@ -2,6 +2,7 @@
 import server/scenarios { CommandResult, run_command }
 
 const limits = "--bars 2-4 --spaces 2-3 --ink 12 --marker 111100"
+const readme_options = "--bars 2-5 --spaces 2-4 --ink 20 --marker 1111100 --serials 0-9999"
 
 fn with_tool(scene: fn()) { scenarios.run(main, autostart: false, scene) }
 
@@ -101,7 +102,7 @@ test "shortest prints the length and its count" with scenarios {
     expect stripes("shortest --serials 1-3") == printed("10 3\n")
     expect stripes("shortest --serials 0-3") == printed("11 4\n")
     expect stripes("shortest --serials 1-1000")
-      == rejected("too few patterns: the range needs 1000, and no length has over 42")
+      == rejected("too few patterns: the range needs 1000, and no length up to 10000 has over 42")
   })
 }
 
@@ -119,11 +120,48 @@ test "encode and decode undo each other" with scenarios {
 // These rows are in README.md. If they change, sheets that are already printed will be misread.
 test "serials keep the patterns that they were first printed with" with scenarios {
   with_tool(() => {
-    options = "--bars 2-5 --spaces 2-4 --ink 20 --marker 1111100 --serials 0-9999"
     rows = "11111000011000011000011000011000\n11111000111000111000011000011100\n"
-    expect run_command("shortest {options}") == printed("32 11371\n")
-    expect run_command("encode {options} 0 4711") == printed(rows)
-    expect run_command("decode {options}", input: rows) == printed("0\n4711\n")
+    expect run_command("shortest {readme_options}") == printed("32 11371\n")
+    expect run_command("encode {readme_options} 0 4711") == printed(rows)
+    expect run_command("decode {readme_options}", input: rows) == printed("0\n4711\n")
+  })
+}
+
+test "a maximum that the range fits in changes no answer and no rejection" with scenarios {
+  with_tool(() => {
+    rows = "11111000011000011000011000011000\n"
+      + "11111000111000111000011000011100\n"
+      + "11111001110011100001110011100111\n"
+    for max_length in [32, 832, 1_000_000] {
+      options = "{readme_options} --max-length {max_length}"
+      expect run_command("shortest {options}") == printed("32 11371\n")
+      expect run_command("encode {options}", input: "0\n4711\n9999\n") == printed(rows)
+      expect run_command("decode {options}", input: rows) == printed("0\n4711\n9999\n")
+      expect run_command("decode {options} 111110001110001110000110000111000")
+        == rejected("operand 1: dot 33: the row goes on too long, since the length is 32")
+    }
+  })
+}
+
+test "a range that doesn't fit in the maximum is refused, whatever the input" with scenarios {
+  with_tool(() => {
+    too_few = "too few patterns: the range needs 10000, and no length up to"
+    for command in ["shortest", "encode", "decode"] {
+      for input in ["", "0\n", "11111000111000111000011000011100\n"] {
+        expect run_command("{command} {readme_options} --max-length 31", input: input)
+          == rejected("{too_few} 31 has over 7971")
+      }
+
+      // The marker has 7 dots.
+      expect run_command("{command} {readme_options} --max-length 7")
+        == rejected("{too_few} 7 has over 1")
+      expect run_command("{command} {readme_options} --max-length 6")
+        == rejected("{too_few} 6 has over 0")
+    }
+
+    sparse = "--bars 2-5 --spaces 2-10000 --ink 8 --marker 1111100 --serials 0-9999"
+    expect run_command("encode {sparse} --max-length 832", input: "0\n")
+      == rejected("{too_few} 832 has over 1646")
   })
 }
 
@@ -149,7 +187,7 @@ test "encode rejects what isn't a serial in the range" with scenarios {
       == rejected("line 1: expected a serial number from 7 to 10")
 
     expect stripes("encode --serials 1-43 1")
-      == rejected("too few patterns: the range needs 43, and no length has over 42")
+      == rejected("too few patterns: the range needs 43, and no length up to 10000 has over 42")
   })
 }
 

@@ -27,3 +27,12 @@ done
 
 refuses 1000000 10000 9992 \
   shortest --bars 2-5 --spaces 2-1000000 --ink 7 --marker 1111100 --serials 0-999999
+
+# The largest maximum.
+refuses 10 1000000 1 \
+  encode --bars 2 --spaces 2-3 --ink 1000000000 --marker 11000 --serials 0-9 --max-length 1000000
+
+# A range that needs more than the usual 10,000 dots isn't refused if it asks for them.
+"$PROGRAM" shortest --bars 2-5 --spaces 2-1000000 --ink 7 --marker 1111100 --serials 0-9999 \
+  --max-length 10008 > output
+echo '10008 10000' | cmp - output
