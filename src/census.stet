@@ -13,16 +13,7 @@ pub type Census { pub readonly scanner: Scanner, pub readonly length: Size, rows
         == pattern_count(@scanner.rules, total)
     }
   }
-  claim every state, _ in @rows { is_within_reach(@scanner.rules, state, @length) }
   claim every state, _ in @rows { state.overlap < @scanner.rules.marker.size }
-
-// Each dark dot is preceded by at most one space, so a row's ink limits its length.
-spec fn is_within_reach(rules: Rules, state: State, length: Int) -> Bool {
-  last_space = if state.dot is :light { state.width } else { 0 }
-  state.ink <= rules.ink
-    and last_space <= rules.spaces.max
-    and length <= state.ink * (rules.spaces.max + 1) + last_space
-}
 
 // The number of patterns that these rows make with `left` more dots.
 spec fn finished(rules: Rules, rows: [MapEntry<State, Nat>], left: Int) -> Int {
@@ -50,7 +41,6 @@ pub fn Census.lengthen(edit self) {
 
   var longer = Map<State, Nat>()
   for state, count in @rows {
-    invariant every next, _ in longer { is_within_reach(@scanner.rules, next, @length + 1) }
     invariant every next, _ in longer { next.overlap < @scanner.rules.marker.size }
     invariant every left: Size {
       finished(@scanner.rules, longer.entry_list(), left)
@@ -62,10 +52,8 @@ pub fn Census.lengthen(edit self) {
   }
 
   @rows = longer
-  @length = Size.of(@length + 1) else length_overflowed()
+  @length = Size.of(@length + 1) else panic("a row has at most 2^56 dots")
 }
-
-pub fn length_overflowed() -> never { panic("a row has at most 2^56 dots") }
 
 fn add_rows(edit rows: Map<State, Nat>, reached: State?, count: Nat) {
   claim every rules: Rules {

@@ -89,7 +89,7 @@ pub fn Codebook.new(scanner: Scanner, serials: Serials, max_length: MaxLength) -
   // A Ranking can take gigabytes, so none is built for a range that's refused.
   claim if fails { Ranking.new never called }
 
-  claim never panics except [census.length_overflowed]
+  claim never panics
   claim terminates
 
   length = census.shortest(scanner, serials.count(), max_length).length
