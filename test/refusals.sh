@@ -36,3 +36,12 @@ refuses 10 1000000 1 \
 "$PROGRAM" shortest --bars 2-5 --spaces 2-1000000 --ink 7 --marker 1111100 --serials 0-9999 \
   --max-length 10008 > output
 echo '10008 10000' | cmp - output
+
+# A refusal leaves all of the input for the next reader.
+echo 11111000111000111000011000011100 > input
+for command in encode decode; do
+  {
+    "$PROGRAM" "$command" --bars 2-5 --spaces 2-4 --ink 20 --marker 1111100 --serials 0-9999 \
+      --max-length 31 2> errors || cat
+  } < input | cmp - input
+done
