@@ -37,7 +37,15 @@ Build it with `stet build -o tmp/stripes`. Then:
 With no operands, `encode`, `decode` and `check` read a line at a time from standard input. They
 stop at the first input that they reject. Dots are counted from 1.
 
-The exit code is 1 for a rejected input or a range that no length can hold. It's 2 for a bad option,
+`shortest`, `encode` and `decode` take `--max-length N`, the most dots in a pattern, marker included.
+Give the width of the print head, from 1 to 1000000. Without it, N is 10000, so a range that needs
+over 10,000 dots has to ask for them, even to decode sheets that are already printed. If the range
+fits, N changes neither the length nor any pattern. If not, it's refused before any input is read:
+
+    $ tmp/stripes shortest $rules --serials 0-9999 --max-length 31
+    stripes: too few patterns: the range needs 10000, and no length up to 31 has over 7971
+
+The exit code is 1 for a rejected input or a range that doesn't fit. It's 2 for a bad option,
 input that can't be read or output that can't be written. Lost output stops the run, and is reported
 in place of any rejected input. A closed pipe, as after `| head`, ends it quietly with 141.
 
@@ -52,10 +60,13 @@ A million seven-digit serials convert in about a second. What costs more is long
   8-40, 128-bit ones take 900 MB.
 - Little ink and wide spaces make even a small range long. With `--ink 8 --spaces 2-10000` in the
   rules above, 0-9999 needs 5,009 dots and 5 GB. `shortest` needs little memory, so ask it first.
-- To find that a range can't fit, the search tries every length that the ink and the spaces allow.
-  With those same rules, 0-999999 takes 10 seconds to refuse, and four times that if spaces may be
-  twice as wide. A huge budget can be slow too: `--bars 2-3 --spaces 2 --marker 111` never has two
-  patterns of one length, which takes a minute to find with an `--ink` of a billion.
+- Refusing a range takes about as long as `count --up-to N` for a maximum length of N, or less, and
+  about as little memory, in `encode` and `decode` too. With those same rules, 0-999999 takes about
+  6 seconds and under 15 MB to refuse. With `--ink 7 --spaces 2-1000000` it takes 2 or 3 seconds.
+- That time can grow with the square of N, or faster, so give the real width of the head. The last
+  refusal takes 9 seconds with `--max-length 20000` and 36 with 40000, so a million would take
+  hours. Rules that leave little choice stay quick: `--bars 2 --spaces 2-3 --marker 11000` with an
+  `--ink` of a billion refuses 0-9 in under 0.1 seconds, even at a million dots.
 
 ## What's proved, and what's only tested
 
@@ -70,28 +81,35 @@ and the order of faults for them.
   range's first serial has the first pattern, and none is skipped.
 - **Counts are exact.** `count` prints each length in turn, with its number of legal patterns.
 - **The length is the shortest** with enough patterns, both as `shortest` prints it and as `encode`
-  and `decode` use it. The search always ends, and gives up only if no length has enough. It has
-  then found the most that any length has.
+  and `decode` use it.
+- **The search stops at the maximum length.** No longer row is counted or chosen. It gives up only
+  if no length up to the maximum has enough, and has then found the most that any of those has.
+  The counts that `encode` and `decode` keep aren't built for a range that's refused.
+- **The maximum changes no pattern.** For a range that fits, the rules and the range alone settle
+  the length and each serial's pattern.
 - **The right fault is reported.** It's a real fault, and the one that NOTES.md puts first, even if
   two show at one dot or the length is wrong too. The message names its dots, counted from 1.
 - **Options mean what they say.** Widths and a range that are accepted have the values that were
-  written. No command runs but the one that was asked for, and it gets the rules, range or length
-  that were given. A range is refused only if it's malformed or backward, widths only for that or
-  for being 0 or over 2^56, and a marker only if it's malformed or already breaks a rule.
+  written. No command runs but the one that was asked for, and it gets the rules, range and lengths
+  that were given. A range is a bad option only if it's malformed or backward, widths only for that
+  or for being 0 or over 2^56, and a marker only if it's malformed or already breaks a rule.
 - **No row or serial causes a crash or an endless loop,** and nor does working out the counts for
   `encode` and `decode`.
 - **Lost output isn't passed over.** A command only succeeds or rejects an input once the library
   has confirmed that all it printed was written.
 
-The proofs suppose that memory lasts, including the stack for converting huge numbers, and that no
-length passes 2^56 dots. They say nothing about time.
+The proofs suppose that memory lasts, including the stack for converting huge numbers. They say
+nothing about time.
 
 These are only tested:
-- splitting the command line into options and operands, and reading `--ink` and `--up-to`
+- splitting the command line into options and operands, and reading `--ink`, `--up-to` and
+  `--max-length`, with its default
+- that a range that doesn't fit is refused promptly, with nothing read or printed
 - that the command runs at all, and is handed its operands
 - splitting the input into lines, printing their answers in order, and stopping at a rejected one
 - stopping soon after output is lost
-- the rest of each message, including the words for the rule that was broken, and the exit codes
+- the rest of each message, including the words for the rule that was broken and the numbers in
+  "too few patterns", and the exit codes
 
 The tests also compare the program with a separate model that tries every short row, for its
 verdict, its fault and its serial. They pin the patterns of a million serials too, in case a change
