@@ -1,21 +1,7 @@
 # Notes
 
 ## Open questions about the spec
-- **Does the blank paper after a pattern count as light dots?** Taken as no, so a reader has to know
-  the length. A pattern may end in a bar or a space, and those at its edges obey the limits like any
-  other. In README.md's example, 573 of the 10,000 patterns end in `11111`, which with the paper
-  looks like a second marker. Ruling those out would renumber the serials.
-- **Can a sheet be read backward?** Taken as no. In that example, 510 rows decode to another serial
-  when they're reversed, as 16 does to 4279. Forbidding the reversed marker would stop that, and
-  would renumber the serials too.
-- **Is the start marker subject to the limits?** Taken as yes, since the same head prints it. It
-  counts toward the length and the ink, and its last bar or space runs on into the dots after it. A
-  marker that breaks a limit on purpose, as some sync words do, is refused.
-- **Is the ink budget for the whole pattern?** Taken as yes: it's the most dark dots in one row,
-  and not a share of the row or a limit on a sliding window.
-- **What's wrong with a short row that stops inside the marker, or in a bar or space that's still
-  too thin?** `decode` says that it ends too soon, since more dots could mend it. `check` knows no
-  length, so it reports the missing marker, at the same dot, or the thin bar or space.
+None.
 
 ## Rules that must always hold
 1. Every serial number in my range gets a pattern, and that pattern decodes to the same number.
@@ -35,6 +21,15 @@
     memory. That goes for `encode` and `decode` too.
 
 ## Other rules
+- The paper around a row isn't part of the pattern, so a reader has to know the length. A pattern
+  may end in a bar or a space, and those at its edges obey the limits like any other.
+- Rows are read from left to right. Nothing rules out a pattern that's another one reversed.
+- The marker obeys the limits, and counts toward the length and the ink. Its last bar or space runs
+  on into the dots after it.
+- The ink budget is a total for the row, and not a share of it or a limit on a sliding window.
+- If a short row stops inside the marker, or in a bar or space that's still too thin, `decode` says
+  that it ends too soon, since more dots could mend it. `check` knows no length, so it reports the
+  missing marker, at the same dot, or the thin bar or space.
 - All four rules have to be given. A single width, as in `--bars 3`, means exactly that width.
 - An option that's given twice takes its last value, so two `--serials` aren't joined.
 - A marker is refused unless it's legal so far. Its last bar or space may be too thin by itself,

@@ -51,6 +51,11 @@ in place of any rejected input. A closed pipe, as after `| head`, ends it quietl
 
 Decode with the same rules and range that you encoded with, since changing either can change every
 pattern. There's no checksum, so a misread row that's still legal may decode to another serial.
+Whatever scans a sheet has to read each row from left to right, and leave out the paper around it:
+- **A reversed row may decode to another serial.** Of the 10,000 patterns above, 510 do. Serial 16
+  reads backward as 4279.
+- **A row's last bar and the paper after it may look like the marker.** Of those patterns, 573 end
+  in `11111`.
 
 ## Time and memory
 
