@@ -37,10 +37,11 @@ Build it with `stet build -o tmp/stripes`. Then:
 With no operands, `encode`, `decode` and `check` read a line at a time from standard input. They
 stop at the first input that they reject. Dots are counted from 1.
 
-`shortest`, `encode` and `decode` take `--max-length N`, the most dots in a pattern, marker included.
-Give the width of the print head, from 1 to 1000000. Without it, N is 10000, so a range that needs
-over 10,000 dots has to ask for them, even to decode sheets that are already printed. If the range
-fits, N changes neither the length nor any pattern. If not, it's refused before any input is read:
+`shortest`, `encode` and `decode` take `--max-length N`, the most dots in a pattern, marker
+included. Give the width of the print head, from 1 to 1000000. Without it, N is 10000, so a range
+that needs over 10,000 dots has to ask for them, even to decode sheets that are already printed. If
+the range fits, N changes neither the length nor any pattern. If not, it's refused before any input
+is read:
 
     $ tmp/stripes shortest $rules --serials 0-9999 --max-length 31
     stripes: too few patterns: the range needs 10000, and no length up to 31 has over 7971
@@ -87,9 +88,9 @@ and the order of faults for them.
 - **Counts are exact.** `count` prints each length in turn, with its number of legal patterns.
 - **The length is the shortest** with enough patterns, both as `shortest` prints it and as `encode`
   and `decode` use it.
-- **The search stops at the maximum length.** No longer row is counted or chosen. It gives up only
-  if no length up to the maximum has enough, and has then found the most that any of those has.
-  The counts that `encode` and `decode` keep aren't built for a range that's refused.
+- **The search stops at the maximum length.** No length over it is counted or chosen. The search
+  gives up only if no length up to the maximum has enough, and has then found the most that any of
+  those has. The counts that `encode` and `decode` keep aren't built for a range that's refused.
 - **The maximum changes no pattern.** For a range that fits, the rules and the range alone settle
   the length and each serial's pattern.
 - **The right fault is reported.** It's a real fault, and the one that NOTES.md puts first, even if
