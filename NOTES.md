@@ -9,8 +9,10 @@ None.
 3. Every pattern begins with the start marker, and has it nowhere else, even overlapping the first.
 4. The count at each length is exactly the number of legal patterns.
 5. The chosen length has enough patterns for my range, and no shorter length has.
-6. A row is never decoded unless it's the pattern of a serial in my range.
-7. An illegal row is rejected with the position at fault.
+6. A row is never decoded unless it's the pattern of a serial in my range. The one exception is that
+   `--repair` takes a row that's one dot from exactly one such pattern, and names that dot.
+7. An illegal row is rejected with the position at fault, unless it's repaired. A row that can't be
+   repaired is rejected just as without `--repair`.
 8. Serials take the patterns in dictionary order, with light before dark, starting from the range's
    first. Sheets that are already printed depend on this order.
 9. If a run succeeds or names a rejected input, all the answers before that were written.
@@ -19,6 +21,13 @@ None.
 11. For a range that fits, the maximum changes neither the length nor any serial's pattern.
 12. Refusing a range takes about as long as counting up to the maximum, or less, and about as little
     memory. That goes for `encode` and `decode` too.
+13. With `--checksum`, every pattern has a checksum of 0, and counts, lengths and serials go by
+    those patterns alone.
+14. With a checksum, a serial's pattern with one dot flipped is never legal, and never gives another
+    serial, with or without `--repair`.
+15. If the checksum's M is over twice the length, `--repair` gives back the right serial and dot for
+    every such row.
+16. Sheets that were printed without a checksum keep their patterns and their serials.
 
 ## Other rules
 - The paper around a row isn't part of the pattern, so a reader has to know the length. A pattern
@@ -30,10 +39,11 @@ None.
 - If a short row stops inside the marker, or in a bar or space that's still too thin, `decode` says
   that it ends too soon, since more dots could mend it. `check` knows no length, so it reports the
   missing marker, at the same dot, or the thin bar or space.
-- All four rules have to be given. A single width, as in `--bars 3`, means exactly that width.
+- Every rule but `--checksum` has to be given. A single width, as in `--bars 3`, means exactly that
+  width.
 - An option that's given twice takes its last value, so two `--serials` aren't joined.
 - A marker is refused unless it's legal so far. Its last bar or space may be too thin by itself,
-  since the dots after it can widen it.
+  since the dots after it can widen it, and its checksum needn't be 0.
 - A serial is decimal digits only, and may have leading zeros. It's printed without them.
 - A line may end in LF or CR LF. Blank lines and surrounding spaces are rejected, and not skipped. A
   byte-order mark is skipped at the very start of the input.
@@ -47,3 +57,8 @@ None.
   its first extra dot.
 - A legal pattern that the range doesn't use is rejected, at the dot where it first differs from
   the last serial's pattern.
+- A wrong checksum is reported only if the row has no other fault, nor, in `decode`, a wrong length.
+  It names the whole row, which is "dot 1" if that's all there is.
+- `--repair` without `--checksum` is a bad option even if the range doesn't fit either.
+- A repair only flips a dot. It never mends a wrong length or a character that isn't a dot, and
+  legal patterns that the range doesn't use neither repair a row nor stand in the way of a repair.
