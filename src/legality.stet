@@ -1,7 +1,7 @@
 // What "legal" means. The claims in the other modules are stated in these terms, which look at a
 // whole row at once and share no code with the program. Nothing here runs.
 import ./dots { Dot }
-import ./rules { Fault, Problem, Rules, Widths }
+import ./rules { Fault, Modulus, Problem, Rules, Widths }
 
 pub spec fn is_legal(rules: Rules, row: [Dot]) -> Bool {
   has_marker_at(rules, row, 0)
@@ -9,6 +9,7 @@ pub spec fn is_legal(rules: Rules, row: [Dot]) -> Bool {
     and ink_in(row) <= rules.ink
     and has_nothing_too_wide(rules, row)
     and has_nothing_too_thin(rules, row, row.size + 1)
+    and checksum_of(rules, row) == 0
 }
 
 // The number of legal patterns of this length, found by trying every row.
@@ -46,7 +47,8 @@ pub spec fn patterns_before(rules: Rules, row: [Dot], length: Int) -> Int {
   patterns_before(rules, earlier, length) + passed
 }
 
-// No rule is broken yet, though the marker and the last bar or space may be unfinished.
+// No rule is broken yet, though the marker, the last bar or space and the checksum may be
+// unfinished.
 pub spec fn is_legal_so_far(rules: Rules, row: [Dot]) -> Bool {
   (every at in 0..min(row.size, rules.marker.size) { row[at] == rules.marker[at] })
     and has_no_later_marker(rules, row)
@@ -70,6 +72,8 @@ pub spec fn is_fault(rules: Rules, row: [Dot], fault: Fault) -> Bool {
     :too_wide(dot) =>
       is_solid(row, start, end) and row[start] == dot and end - start > limits_on(rules, dot).max
     :too_much_ink => end == start + 1 and 0 < end <= row.size and ink_in(row[..end]) > rules.ink
+    :wrong_checksum(checksum) =>
+      start == 0 and end == row.size and checksum == checksum_of(rules, row) and checksum != 0
   }
 }
 
@@ -90,7 +94,7 @@ pub spec fn goes_before(fault: Fault, other: Fault) -> Bool {
 // The index of the dot that gives the fault away to someone who reads from the left. It's the row's
 // size if only the end of the row does.
 pub spec fn shows_at(fault: Fault) -> Int {
-  if fault.problem is :too_thin(_) { fault.end } else { fault.end - 1 }
+  if fault.problem is :too_thin(_) | :wrong_checksum(_) { fault.end } else { fault.end - 1 }
 }
 
 spec fn place_in_tie(problem: Problem) -> Int {
@@ -100,6 +104,7 @@ spec fn place_in_tie(problem: Problem) -> Int {
     :too_wide(_) => 3
     :too_much_ink => 4
     :marker_repeated => 5
+    :wrong_checksum(_) => 6
   }
 }
 
@@ -112,6 +117,24 @@ pub spec fn has_no_later_marker(rules: Rules, row: [Dot]) -> Bool {
 }
 
 pub spec fn ink_in(row: [Dot]) -> Int { row.count(dot => dot == Dot.dark) }
+
+// If the rules ask for no checksum, every row's is 0.
+pub spec fn checksum_of(rules: Rules, row: [Dot]) -> Int {
+  modulus = rules.modulus else return 0
+  dark_weight(modulus, row) % modulus
+}
+
+// The total weight of the row's dark dots.
+pub spec fn dark_weight(modulus: Modulus, row: [Dot]) -> Int {
+  claim result >= 0
+
+  last = row.last() else return 0
+  dark_weight(modulus, row[..row.size - 1])
+    + if last is :dark { weight_at(modulus, row.size - 1) } else { 0 }
+}
+
+// From index 0, the dots weigh 1, 2 and so on up to `modulus - 1`, and then from 1 again.
+pub spec fn weight_at(modulus: Modulus, at: Int) -> Int { at % (modulus - 1) + 1 }
 
 pub spec fn limits_on(rules: Rules, dot: Dot) -> Widths {
   if dot == Dot.dark { rules.bars } else { rules.spaces }

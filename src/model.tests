@@ -1,7 +1,7 @@
-// A slow and obvious version of the rules, written from SPEC.md. It works on text, and calls
-// nothing of the program's.
+// A slow and obvious version of the rules, written from SPEC.md and the tickets. It works on text,
+// and calls nothing of the program's.
 import ./dots { Dot }
-import ./rules { Fault, Rules, Widths }
+import ./rules { Fault, Modulus, Rules, Widths }
 
 type Thinnest = Int where 1 <= it <= 3
 type Slack = Int where 0 <= it <= 4
@@ -15,6 +15,7 @@ pub data Model {
   space_slack: Slack,
   ink: Ink,
   marker: Text,
+  modulus: Modulus? = none,
 }
 
 pub fn Model.rules(self) -> Rules {
@@ -23,6 +24,7 @@ pub fn Model.rules(self) -> Rules {
     spaces: Widths { min: @thinnest_space, max: @thinnest_space + @space_slack },
     ink: @ink,
     marker: row_of(@marker),
+    modulus: @modulus,
   }
 }
 
@@ -38,6 +40,18 @@ pub fn Model.is_legal(self, row: Str) -> Bool {
     and row.count("1") <= @ink
     and bars.all(bar => 0 <= bar.size - @thinnest_bar <= @bar_slack)
     and spaces.all(space => 0 <= space.size - @thinnest_space <= @space_slack)
+    and @checksum(row) == 0
+}
+
+fn Model.checksum(self, row: Str) -> Int {
+  modulus = @modulus else return 0
+  var total = 0, weight = 1
+  for byte in row.bytes {
+    if byte == '1' { total += weight }
+    weight = if weight == modulus - 1 { 1 } else { weight + 1 }
+  }
+
+  total % modulus
 }
 
 // The fault to report for a whole row.
@@ -47,7 +61,9 @@ pub fn Model.fault(self, row: Str) -> Fault? {
     return Fault { problem: :marker_missing, start: row.size, end: row.size + 1 }
   }
 
-  @thin_ending(row)
+  if @thin_ending(row) is some(fault) { return fault }
+  if @checksum(row) == 0 { return none }
+  Fault { problem: :wrong_checksum(u16(@checksum(row))), start: 0, end: row.size }
 }
 
 // The fault to report for a row that may go on.
@@ -111,7 +127,7 @@ pub fn Model.patterns(self, length: Size) -> List<Text> {
 
 // Random rules seldom allow any pattern, so these are chosen: markers that overlap themselves or
 // begin with a space, limits that leave no choice, and budgets that are tight, loose or too small.
-pub fn models() -> List<Model> {
+fn plain_models() -> List<Model> {
   var all = List<Model>()
   for marker in ["1", "0", "11", "101", "1110", "0011", "11011", "10101", "110011"] {
     for (bars, spaces) in [
@@ -136,3 +152,11 @@ pub fn models() -> List<Model> {
 
   all
 }
+
+// In a short row, the weights of these checksums are all 1, begin again often or once, or never do.
+pub fn checksum_models() -> List<Model> {
+  loose = plain_models().filter(model => model.ink > 1 and model.bar_slack > 1)
+  [2, 3, 7, 19].flat_map(modulus => loose.map(model => Model { ..model, modulus }))
+}
+
+pub fn models() -> List<Model> { plain_models() + checksum_models() }

@@ -34,14 +34,26 @@ spec fn are_widths(from: [u8], to: [u8]) -> Bool {
     and 1 <= value_of_digits(from, 10) <= value_of_digits(to, 10) <= 1 << 56
 }
 
-pub data Rules { bars: Widths, spaces: Widths, ink: Size, marker: Marker }
+// The M of a checksum. Dots weigh 1 to M - 1 in turn, and a pattern's dark ones total 0 modulo M.
+pub type Modulus = Int where 2 <= it <= 1000
+
+// A number below some Modulus. It's a u16 so that a scanner's State takes no more room for it.
+pub type Remainder = u16 where it < 1000
+
+pub data Rules { bars: Widths, spaces: Widths, ink: Size, marker: Marker, modulus: Modulus? = none }
 
 // Returns the limits on a run of this dot.
 pub fn Rules.widths(self, dot: Dot) -> Widths {
   if dot is :dark { @bars } else { @spaces }
 }
 
-pub type Problem = marker_missing | marker_repeated | too_thin(Dot) | too_wide(Dot) | too_much_ink
+pub type Problem =
+  | marker_missing
+  | marker_repeated
+  | too_thin(Dot)
+  | too_wide(Dot)
+  | too_much_ink
+  | wrong_checksum(Remainder)
 
 // The dots in `start..end` break a rule. If the row ends inside the marker, that's the missing dot.
 pub data Fault { problem: Problem, start: Int, end: Int }
@@ -69,6 +81,7 @@ pub fn Rules.explain(self, fault: Fault) -> Text {
     :too_thin(dot) => "the {run_name(dot)} is thinner than {dot_count(@widths(dot).min)}"
     :too_wide(dot) => "the {run_name(dot)} is wider than {dot_count(@widths(dot).max)}"
     :too_much_ink => "the ink budget of {dot_count(@ink)} is exceeded"
+    :wrong_checksum(checksum) => "the checksum is {checksum}, and should be 0"
   }
 
   "{place}: {reason}"

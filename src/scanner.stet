@@ -1,26 +1,36 @@
 // Applies the rules to a row a dot at a time.
 import ./dots { Dot }
 import ./legality {
-  endings, pattern_count, has_marker_at, has_no_later_marker, has_nothing_too_thin,
+  checksum_of, endings, pattern_count, has_marker_at, has_no_later_marker, has_nothing_too_thin,
   has_nothing_too_wide, ink_in, is_fault, is_first_fault, is_legal, is_legal_so_far, is_run,
   is_solid, limits_on, goes_before, shows_at,
 }
 import ./marker { Finder, ends_with_part, overlap_is_enough, overlap_of }
-import ./rules { Fault, Problem, Rules }
+import ./rules { Fault, Problem, Remainder, Rules }
 
 part proofs/scanner, proofs/faults
 
 // All that matters about the dots so far. Rows that reach the same state can be finished in the
 // same ways, which is what lets them be counted together.
 pub data State {
-  marker_read: Size,  // how many of the leading marker's dots have been read
-  overlap: Size,      // the overlap with the marker, leaving out the row's first dot
-  dot: Dot,           // what the last bar or space is made of
-  width: Size,        // how wide it is so far
-  ink: Size,          // how many dots are dark
+  marker_read: Size,    // how many of the leading marker's dots have been read
+  overlap: Size,        // the overlap with the marker, leaving out the row's first dot
+  dot: Dot,             // what the last bar or space is made of
+  width: Size,          // how wide it is so far
+  ink: Size,            // how many dots are dark
+  checksum: Remainder,  // the checksum of the dots so far
+  phase: Remainder,     // how many dots have been read since the weights last began from 1
 }
 
-pub const blank = State { marker_read: 0, overlap: 0, dot: :light, width: 0, ink: 0 }
+pub const blank = State {
+  marker_read: 0,
+  overlap: 0,
+  dot: :light,
+  width: 0,
+  ink: 0,
+  checksum: 0,
+  phase: 0,
+}
 
 pub type Scanner { pub readonly rules: Rules, finder: Finder }
   claim @finder.marker == @rules.marker
@@ -55,16 +65,29 @@ fn Scanner.problem_with(self, state: State, dot: Dot) -> Problem? {
 fn Scanner.problem_at_end(self, state: State) -> Problem? {
   if state.marker_read < @rules.marker.size { return :marker_missing }
   if state.width < @rules.widths(state.dot).min { return :too_thin(state.dot) }
+  if state.checksum != 0 { return :wrong_checksum(state.checksum) }
   none
 }
 
+// Returns the checksum and the phase after one more dot. If there's no modulus they stay 0, and so
+// add no states.
+fn Scanner.weigh(self, state: State, dot: Dot) -> (Remainder, Remainder) {
+  modulus = @rules.modulus else return (0, 0)
+  weight = state.phase + 1
+  total = if dot is :dark { state.checksum + weight } else { state.checksum }
+  (u16(total % modulus), u16(weight % (modulus - 1)))
+}
+
 fn Scanner.advance(self, state: State, dot: Dot) -> State {
+  (checksum, phase) = @weigh(state, dot)
   State {
     marker_read: min(state.marker_read + 1, @rules.marker.size),
     overlap: @next_overlap(state, dot),
     dot,
     width: if dot == state.dot { state.width + 1 } else { 1 },
     ink: if dot is :dark { state.ink + 1 } else { state.ink },
+    checksum,
+    phase,
   }
 }
 
@@ -91,6 +114,7 @@ fn Scanner.locate(self, problem: Problem, state: State, read: Size) -> Fault {
     :marker_repeated => (read + 1 - @rules.marker.size, read + 1)
     :too_thin(_) => (read - state.width, read)
     :too_wide(_) => (read - state.width, read + 1)
+    :wrong_checksum(_) => (0, read)
   }
 
   Fault { problem, start, end }

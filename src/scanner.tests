@@ -34,6 +34,21 @@ test "of several faults, the first is reported" {
   expect fault_in("111100100001") == Fault { problem: :too_thin(:dark), start: 6, end: 7 }
 }
 
+test "a wrong checksum names the whole row, unless there's another fault" {
+  scanner = Scanner(Rules {
+    bars: Widths { min: 2, max: 5 },
+    spaces: Widths { min: 2, max: 4 },
+    ink: 28,
+    marker: row_of("1111100"),
+    modulus: 7,
+  })
+
+  expect scanner.fault("111110011111") is none
+  expect scanner.fault("111110011") == Fault { problem: :wrong_checksum(6), start: 0, end: 9 }
+  expect scanner.fault("11111001") == Fault { problem: :too_thin(:dark), start: 7, end: 8 }
+  expect scanner.fault("11111") == Fault { problem: :marker_missing, start: 5, end: 6 }
+}
+
 // The last dot of each row shows two faults. A space has to be 2 or 3 dots wide.
 table Tie          | widest_bar: Size | marker: Str | ink: Size | row: Str | reported: Problem {
   missing_and_thin | 3                | "100"       | 9         | "101"    | :marker_missing

@@ -18,6 +18,8 @@ spec fn state_shows(rules: Rules, row: [Dot], at: Int, state: State, fault: Faul
     :marker_repeated => fault.start == at + 1 - rules.marker.size
       and next is some(dot)
       and overlap_after(rules, state, dot) == rules.marker.size
+    :wrong_checksum(checksum) =>
+      fault.start == 0 and next is none and checksum == state.checksum and checksum != 0
   }
 }
 
@@ -26,7 +28,7 @@ proof fn state_shows_faults(rules: Rules, row: [Dot], at: Int, state: State, fau
   claim is_fault(rules, row, fault) == state_shows(rules, row, at, state, fault)
 
   match fault.problem {
-    :marker_missing | :too_much_ink => {}
+    :marker_missing | :too_much_ink | :wrong_checksum(_) => {}
     :marker_repeated => if at < row.size { overlap_finds_marker(rules, row[..at], state, row[at]) }
     :too_thin(_) | :too_wide(_) => if at > 0 {
       prove is_solid(row, at - state.width, at)

@@ -5,6 +5,8 @@ pub spec fn describes(rules: Rules, row: [Dot], state: State) -> Bool {
   is_legal_so_far(rules, row)
     and state.marker_read == min(row.size, rules.marker.size)
     and state.ink == ink_in(row)
+    and state.checksum == checksum_of(rules, row)
+    and state.phase == phase_at(rules, row.size)
     and state.overlap < rules.marker.size
     and if row.size == 0 {
       state == blank
@@ -13,6 +15,16 @@ pub spec fn describes(rules: Rules, row: [Dot], state: State) -> Bool {
         and is_run(row, row.size - state.width, row.size)
         and state.dot == row[row.size - 1]
     }
+}
+
+spec fn phase_at(rules: Rules, size: Int) -> Int {
+  modulus = rules.modulus else return 0
+  size % (modulus - 1)
+}
+
+spec fn checksum_after(rules: Rules, state: State, dot: Dot) -> Int {
+  modulus = rules.modulus else return 0
+  (state.checksum + if dot == Dot.dark { state.phase + 1 } else { 0 }) % modulus
 }
 
 spec fn overlap_after(rules: Rules, state: State, dot: Dot) -> Int {
@@ -39,11 +51,15 @@ pub spec fn state_after(rules: Rules, state: State, dot: Dot) -> State? {
     dot,
     width: if dot == state.dot { state.width + 1 } else { 1 },
     ink: if dot == Dot.dark { state.ink + 1 } else { state.ink },
+    checksum: u16(checksum_after(rules, state, dot)),
+    phase: u16(phase_at(rules, state.phase + 1)),
   }
 }
 
 pub spec fn is_final(rules: Rules, state: State) -> Bool {
-  state.marker_read >= rules.marker.size and state.width >= limits_on(rules, state.dot).min
+  state.marker_read >= rules.marker.size
+    and state.width >= limits_on(rules, state.dot).min
+    and state.checksum == 0
 }
 
 // A rule that's broken stays broken, whatever dots follow.
