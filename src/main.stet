@@ -7,17 +7,18 @@ import ./census { Census, MaxLength, TooFew }
 import ./codebook { Codebook, fits_within, has_room }
 import ./dots { spells }
 import ./legality { is_legal_so_far, pattern_count }
-import ./rules { Rules, Widths }
+import ./rules { Modulus, Rules, Widths }
 import ./scanner { Scanner }
 import ./serials { Serials }
 
 // Numbers the bar patterns that a label printer can reproduce cleanly.
 // In a row of dots, 1 is dark and 0 is light.
 data Options {
-  bars: Widths,    // how many dark dots wide a bar may be
-  spaces: Widths,  // how many light dots wide a space may be
-  ink: Size,       // the most dark dots in a pattern, including the marker's
-  marker: Text,    // the dots that begin every pattern, and appear nowhere else in it
+  bars: Widths,        // how many dark dots wide a bar may be
+  spaces: Widths,      // how many light dots wide a space may be
+  ink: Size,           // the most dark dots in a pattern, including the marker's
+  marker: Text,        // the dots that begin every pattern, and appear nowhere else in it
+  checksum: Modulus?,  // catch a misread dot with a checksum modulo M
   command: Command,
 }
 
@@ -26,6 +27,7 @@ Options is cli.Cli {
   spaces as "--spaces MIN-MAX",
   ink as "--ink N",
   marker as "--marker DOTS",
+  checksum as "--checksum M",
   command as "COMMAND"
 }
 
@@ -61,6 +63,7 @@ spec fn Options.gives(self, rules: Rules) -> Bool {
     and rules.spaces == @spaces
     and rules.ink == @ink
     and spells(@marker, rules.marker)
+    and rules.modulus == @checksum
 }
 
 spec fn Options.gives_book(self, numbering: Numbering, book: Codebook) -> Bool {
@@ -89,7 +92,14 @@ fn scanner_for(options: Options) -> Scanner {
 
   marker = parse_row(options.marker) catch e { fail Failure.bad_option("--marker: {e.reason}") }
   if marker.is_empty() { fail Failure.bad_option("--marker needs at least one dot") }
-  rules = Rules { bars: options.bars, spaces: options.spaces, ink: options.ink, marker }
+  rules = Rules {
+    bars: options.bars,
+    spaces: options.spaces,
+    ink: options.ink,
+    marker,
+    modulus: options.checksum,
+  }
+
   scanner = Scanner(rules)
   _ = scanner.scan(marker) catch fault {
     fail Failure.bad_option("--marker: {rules.explain(fault)}")

@@ -3,6 +3,7 @@ import server/scenarios { CommandResult, run_command }
 
 const limits = "--bars 2-4 --spaces 2-3 --ink 12 --marker 111100"
 const readme_options = "--bars 2-5 --spaces 2-4 --ink 20 --marker 1111100 --serials 0-9999"
+const sheet_rules = "--bars 2-5 --spaces 2-4 --ink 28 --marker 1111100"
 
 fn with_tool(scene: fn()) { scenarios.run(main, autostart: false, scene) }
 
@@ -265,7 +266,7 @@ test "an option that's given twice takes its last value" with scenarios {
   })
 }
 
-test "all four rules have to be given" with scenarios {
+test "every rule but the checksum has to be given" with scenarios {
   with_tool(() => {
     given = ["--bars 2", "--spaces 1", "--ink 2", "--marker 110"]
     expect run_command("check {given.join(" ")} 110") == printed("legal\n")
@@ -273,6 +274,83 @@ test "all four rules have to be given" with scenarios {
       others = given.filter(option => option != left_out).join(" ")
       expect run_command("check {others} 110")
         == refused("{left_out.cut(' ').0} is needed (see --help)")
+    }
+  })
+}
+
+test "with a checksum, counts and lengths go by the patterns whose checksum is 0" with scenarios {
+  with_tool(() => {
+    expect run_command("count {sheet_rules} --checksum 7 --up-to 18") == printed(
+      "1 0\n2 0\n3 0\n4 0\n5 0\n6 0\n7 0\n8 0\n9 0\n10 0\n11 0\n"
+        + "12 1\n13 0\n14 0\n15 1\n16 0\n17 4\n18 8\n"
+    )
+    expect run_command("shortest {sheet_rules} --checksum 97 --serials 0-9999")
+      == printed("44 10752\n")
+    expect run_command("--checksum 7 shortest {sheet_rules} --serials 0-4 --max-length 17")
+      == rejected("too few patterns: the range needs 5, and no length up to 17 has over 4")
+  })
+}
+
+// These rows are in README.md. If they change, sheets that are already printed will be misread.
+test "with a checksum, serials take just the patterns whose checksum is 0" with scenarios {
+  with_tool(() => {
+    options = "{sheet_rules} --checksum 97 --serials 0-9999"
+    rows = "11111000011000011000011000011000111100110000\n"
+      + "11111000111001100111001100111001100011001100\n"
+      + "11111001111000111001100001100111100001100011\n"
+    expect run_command("encode {options}", input: "0\n4711\n9999\n") == printed(rows)
+    expect run_command("decode {options}", input: rows) == printed("0\n4711\n9999\n")
+
+    misread = "11111000111001100111001100111001100011001100\n"
+      + "11111000111001100011001100111001100011001100\n"
+    expect run_command("decode {options}", input: misread)
+      == rejected("line 2: dots 1-44: the checksum is 79, and should be 0", stdout: "4711\n")
+  })
+}
+
+test "a wrong checksum is the last fault to be reported" with scenarios {
+  with_tool(() => {
+    options = "{sheet_rules} --checksum 7"
+    expect run_command("check {options}", input: "111110011\n")
+      == rejected("line 1: dots 1-9: the checksum is 6, and should be 0")
+    expect run_command("check {options}", input: "111110011111\n11111001\n")
+      == rejected("line 2: dot 8: the bar is thinner than 2 dots", stdout: "legal\n")
+    expect run_command("check --bars 1 --spaces 1 --ink 1 --marker 1 --checksum 2 1")
+      == rejected("operand 1: dot 1: the checksum is 1, and should be 0")
+
+    // The length is 12, and both rows have a wrong checksum too.
+    expect run_command("decode {options} --serials 0-0 111110011")
+      == rejected("operand 1: dot 10: the row ends too soon, since the length is 12")
+    expect run_command("decode {options} --serials 0-0 1111100110011")
+      == rejected("operand 1: dot 13: the row goes on too long, since the length is 12")
+  })
+}
+
+test "the checksum's M is a whole number from 2 to 1000" with scenarios {
+  with_tool(() => {
+    expect stripes("check --checksum 2 111100") == printed("legal\n")
+    expect stripes("check --checksum 1000 111100")
+      == rejected("operand 1: dots 1-6: the checksum is 10, and should be 0")
+
+    for command in [
+      "check",
+      "count --up-to 6",
+      "shortest --serials 0-3",
+      "encode --serials 0-3",
+      "decode --serials 0-3",
+    ] {
+      for number in ["1", "0", "-7", "1001", "65543"] {
+        expect stripes("{command} --checksum {number}")
+          == refused("--checksum must be 2 to 1000 (see --help)")
+      }
+
+      for text in ["''", "x", "7.0", "1e2"] {
+        expect stripes("{command} --checksum {text}")
+          == refused("--checksum has to be an integer (see --help)")
+      }
+
+      expect stripes("{command} --checksum")
+        == refused("--checksum needs a value after it: M (see --help)")
     }
   })
 }
