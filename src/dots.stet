@@ -41,8 +41,24 @@ pub fn format(row: [Dot]) -> Text {
   text
 }
 
+// The row with the dot at this index misread.
+pub spec fn flipped(row: [Dot], at: Int) -> [Dot] {
+  if not (0 <= at < row.size) { return row }
+  row[..at] + [if row[at] == Dot.dark { Dot.light } else { Dot.dark }] + row[at + 1..]
+}
+
+pub fn flip(row: [Dot], at: Size) -> List<Dot> {
+  require at < row.size
+  claim result == flipped(row, at)
+
+  var changed = copy row
+  changed[at] = if row[at] is :dark { :light } else { :dark }
+  changed
+}
+
 expect parse("110") == [:dark, :dark, :light]
 expect parse("10 1") fails NotADot { at: 2 }
 expect format([:dark, :light, :light]) == "100"
+expect flip(parse("110"), 1) == parse("100") and flip(parse("110"), 2) == parse("111")
 
 test "a row reads back as it was written" (row: List<Dot>) { expect parse(format(row)) == row }

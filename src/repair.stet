@@ -1,0 +1,43 @@
+// Mends a row in which one dot was misread, by trying each dot in turn.
+import big { Nat }
+import ./codebook { Codebook }
+import ./dots { Dot, flip, flipped }
+
+// The row is this serial's pattern, except for the dot at this index.
+pub data Repair { serial: Nat, at: Size }
+
+// Flipping the dot at this index makes the row the pattern of a serial in the range.
+pub spec fn mends(book: Codebook, row: [Dot], at: Int) -> Bool {
+  0 <= at < row.size
+    and book.is_pattern(flipped(row, at))
+    and book.has_serial(book.serial_of(flipped(row, at)))
+}
+
+pub spec fn alone_mends(book: Codebook, row: [Dot], at: Int) -> Bool {
+  mends(book, row, at) and every other in 0..row.size {
+    if mends(book, row, other) { other == at }
+  }
+}
+
+// Returns none unless exactly one serial's pattern differs from the row in exactly one dot.
+pub fn find_repair(book: Codebook, row: [Dot]) -> Repair? {
+  claim if result is some(repair) {
+    alone_mends(book, row, repair.at)
+      and repair.serial.value() == book.serial_of(flipped(row, repair.at))
+  } else {
+    every at in 0..row.size { not alone_mends(book, row, at) }
+  }
+
+  claim never panics
+
+  // No flip can mend the length, and a row that's too long could take hours to try.
+  if row.size != book.ranking.length { return none }
+  var found: Repair? = none
+  for at in 0..row.size {
+    serial = book.decode(flip(row, at)) catch _ { continue }
+    if found is not none { return none }
+    found = Repair { serial, at }
+  }
+
+  found
+}

@@ -1,0 +1,63 @@
+import ./model { all_rows, checksum_models, row_of }
+import ./rules { Rules, Widths }
+import ./scanner { Scanner }
+import ./serials { Serials }
+
+fn nat(number: Int) -> Nat { Nat.from_u64(u64(number)) }
+
+// Compares the row with every pattern that's used. The first of them is serial 50's.
+fn expected_repair(used: [Text], row: Str) -> Repair? {
+  var repairs = List<Repair>()
+  for position, pattern in used {
+    if pattern.size != row.size { continue }
+    var differences = List<Size>()
+    for at in 0..row.size {
+      if row[at] != pattern[at] { differences.push(at) }
+    }
+
+    if differences is [at] { repairs.push(Repair { serial: nat(50 + position), at }) }
+  }
+
+  if repairs is [only] { only } else { none }
+}
+
+test "a row is repaired just when it's one dot from exactly one of the patterns that are used" {
+  for model in checksum_models() {
+    by_length = List.filled_by(11, length => model.patterns(length))
+    for count in [1, 2, 7] {
+      length = by_length.find_where(patterns => patterns.size >= count) else continue
+      serials = Serials { first: nat(50), last: nat(49 + count) }
+      book = Codebook(Scanner(model.rules()), serials, 10_000)
+      for size in length - 1..=length + 1 {
+        for row in all_rows(size) {
+          expect find_repair(book, row_of(row)) == expected_repair(by_length[length][..count], row)
+        }
+      }
+    }
+  }
+}
+
+test "a flipped dot is caught and never repaired wrongly, and a large M always repairs it" {
+  modulus = each(2, 3, 7, 30, 71, 1000)
+  rules = Rules {
+    bars: Widths { min: 1, max: 5 },
+    spaces: Widths { min: 1, max: 4 },
+    ink: 28,
+    marker: row_of("1111100"),
+    modulus,
+  }
+
+  book = Codebook(Scanner(rules), Serials { first: nat(0), last: nat(299) }, 10_000)
+  for number in 0..300 {
+    pattern = book.encode(nat(number)) else panic("it's in the range")
+    for at in 0..pattern.size {
+      misread = flip(pattern, at)
+      expect book.ranking.scanner.check(misread) fails _
+      if find_repair(book, misread) is some(repair) {
+        expect repair == Repair { serial: nat(number), at }
+      } else {
+        expect modulus <= 2 * pattern.size
+      }
+    }
+  }
+}
