@@ -1,8 +1,9 @@
 // What `check`, `encode` and `decode` answer to one operand or line, from text to text.
 import ./codebook { Codebook, Misread, names_misread }
-import ./dots { Dot, spells }
+import ./dots { Dot, flipped, spells }
 import ./legality { is_first_fault, is_legal }
 import ./ranking { ranks_are_distinct }
+import ./repair { alone_mends, find_repair }
 import ./rules { Fault, names_dots }
 import ./scanner { Scanner }
 import ./serials { is_number, parse_serial }
@@ -101,6 +102,37 @@ pub fn decode_row(book: Codebook, text: [u8]) -> Text {
   row = parse_row(text)
   serial = book.decode(row) catch misread { fail Rejection { reason: book.explain(misread) } }
   serial.decimal()
+}
+
+// People count dots from 1.
+spec fn repaired_line(serial: Int, at: Int) -> [u8] {
+  decimal(serial) + " repaired dot " + signed_decimal(at + 1)
+}
+
+// This is `decode --repair`.
+pub fn decode_or_repair_row(book: Codebook, text: [u8]) -> Text {
+  claim if decode_row(book, text) returns serial { succeeds and result == serial }
+  claim if decode_row(book, text) fails _ and succeeds {
+    is_row(text) and any at in 0..text.size {
+      alone_mends(book, dots_in(text), at)
+        and result == repaired_line(book.serial_of(flipped(dots_in(text), at)), at)
+    }
+  }
+
+  claim if fails e { decode_row(book, text) fails plain and plain == e }
+
+  claim if fails and is_row(text) {
+    every at in 0..text.size { not alone_mends(book, dots_in(text), at) }
+  }
+
+  claim never panics except ["deep recursion"]  // Big numbers are converted by halves.
+  claim terminates
+
+  decode_row(book, text) catch rejection {
+    row = dots.parse(text) catch _ { fail rejection }
+    repair = find_repair(book, row) else fail rejection
+    "{repair.serial.decimal()} repaired dot {repair.at + 1}"
+  }
 }
 
 // A serial's text becomes the text of a legal pattern, and decoding that prints the same number.

@@ -2,7 +2,9 @@
 import cli
 import io
 import system
-import ./answers { Rejection, check_row, decode_row, encode_serial, parse_row }
+import ./answers {
+  Rejection, check_row, decode_or_repair_row, decode_row, encode_serial, parse_row,
+}
 import ./census { Census, MaxLength, TooFew }
 import ./codebook { Codebook, fits_within, has_room }
 import ./dots { spells }
@@ -20,7 +22,7 @@ data Options {
   marker: Text,        // the dots that begin every pattern, and appear nowhere else in it
   checksum: Modulus?,  // catch a misread dot with a checksum modulo M
   command: Command,
-}
+} where checksum is not none or not command.repairs(), "--repair needs --checksum"
 
 Options is cli.Cli {
   bars as "--bars MIN-MAX",
@@ -38,7 +40,7 @@ type Command =
   // convert serial numbers, or each line of standard input, to rows
   | encode(numbers: List<Text>, Numbering)
   // convert rows, or each line of standard input, to serial numbers
-  | decode(rows: List<Text>, Numbering)
+  | decode(rows: List<Text>, Numbering, Decoding)
 
 data Lengths {
   up_to: Size,  // the longest length to count, in dots
@@ -54,6 +56,14 @@ data Numbering {
 Numbering is cli.Cli {
   serials as "--serials FIRST-LAST", max_length as "--max-length N"
 }
+
+data Decoding {
+  repair: Bool,  // mend a row that has one misread dot (needs --checksum)
+}
+
+Decoding is cli.Cli
+
+fn Command.repairs(self) -> Bool { self is :decode(_, _, decoding) and decoding.repair }
 
 // The ways that a run can fail. Each holds the message for the user.
 type Failure = rejected(Text) | bad_option(Text)
@@ -74,7 +84,7 @@ spec fn Options.gives_book(self, numbering: Numbering, book: Codebook) -> Bool {
 
 spec fn Command.numbering(self) -> Numbering? {
   match self {
-    :shortest(numbering) | :encode(_, numbering) | :decode(_, numbering) => numbering
+    :shortest(numbering) | :encode(_, numbering) | :decode(_, numbering, _) => numbering
     :check(_) | :count(_) => none
   }
 }
@@ -215,7 +225,15 @@ fn run(options: Options) {
   }
 
   claim before decode_row(book, _) {
-    options.command is :decode(_, numbering) and options.gives_book(numbering, book)
+    options.command is :decode(_, numbering, _) and options.gives_book(numbering, book)
+  }
+
+  // A row is repaired only if the user asked for that, and has a checksum.
+  claim before decode_or_repair_row(book, _) {
+    options.command is :decode(_, numbering, decoding)
+      and decoding.repair
+      and options.gives_book(numbering, book)
+      and book.ranking.scanner.rules.modulus is not none
   }
 
   // However loose the rules are, no command counts rows that are longer than the user allowed.
@@ -233,9 +251,13 @@ fn run(options: Options) {
       book = codebook_for(scanner, numbering.serials, numbering.max_length)
       answer_each(numbers, text => encode_serial(book, text))
     }
-    :decode(rows, numbering) => {
+    :decode(rows, numbering, decoding) => {
       book = codebook_for(scanner, numbering.serials, numbering.max_length)
-      answer_each(rows, text => decode_row(book, text))
+      answer_each(rows, text => if decoding.repair {
+        decode_or_repair_row(book, text)
+      } else {
+        decode_row(book, text)
+      })
     }
   }
 }

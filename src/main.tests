@@ -354,3 +354,64 @@ test "the checksum's M is a whole number from 2 to 1000" with scenarios {
     }
   })
 }
+
+test "--repair names the serial and the dot, and goes on until a row can't be repaired"
+    with scenarios {
+  with_tool(() => {
+    command = "decode {sheet_rules} --checksum 97 --serials 0-9999 --repair"
+    rows = "11111000111001100111001100111001100011001100\n"
+      + "11111000111001100011001100111001100011001100\n"
+      + "01111000011000011000011000011000111100110000\n"
+      + "11111001111000111001100001100111100001100010\n"
+    answers = "4711\n4711 repaired dot 18\n0 repaired dot 1\n9999 repaired dot 44\n"
+    expect run_command(command, input: rows) == printed(answers)
+    expect run_command("{command} {rows.replace("\n", " ")}") == printed(answers)
+    expect run_command(command, input: rows + "11111001111000111001100001111000011001100010\n")
+      == rejected("line 5: dot 43: the bar is thinner than 2 dots", stdout: answers)
+  })
+}
+
+test "--repair rejects a row that's one dot from several serials" with scenarios {
+  with_tool(() => {
+    rows = "1111100111000110100111100011100111\n1111100011000001100110001111001100\n"
+    expect run_command("decode {sheet_rules} --checksum 2 --serials 0-9999 --repair", input: rows)
+      == rejected(
+        "line 2: dots 11-15: the space is wider than 4 dots",
+        stdout: "9999 repaired dot 17\n",
+      )
+  })
+}
+
+// Serial 0 has 11111000011000011000011000011000111100110000, and the unused pattern follows 9999's.
+table Unrepairable | row: Str                                        | message: Str {
+  dot_lost         | "1111100001100001100001100001100011110011000"   | "dot 44: the row ends too soon, since the length is 44"
+  dot_gained       | "111110000110000110000110000110001111001100001" | "dot 45: the row goes on too long, since the length is 44"
+  not_a_dot        | "111110000110000110000110000110001111001100x0"  | "dot 43: expected 0 or 1"
+  unused           | "11111001111000111001100001111000011001100011"  | "dot 28: the pattern is legal, but lies beyond serial 9999"
+  near_unused      | "01111001111000111001100001111000011001100011"  | "dot 1: expected the start marker 1111100"
+}
+
+test "a row that can't be repaired is rejected just as without --repair" with scenarios {
+  with_tool(() => {
+    command = "decode {sheet_rules} --checksum 97 --serials 0-9999 {each("", "--repair")}"
+    for case in Unrepairable.all {
+      expect run_command("{command} {case.row}") == rejected("operand 1: {case.message}")
+    }
+  })
+}
+
+test "only decode takes --repair, and only with a checksum" with scenarios {
+  with_tool(() => {
+    needs_checksum = refused("--repair needs --checksum (see --help)")
+    expect run_command(
+      "decode {sheet_rules} --serials 0-9999 --repair",
+      input: "11111000011000011000011000011000\n",
+    ) == needs_checksum
+    expect stripes("decode --serials 1-1000 --repair") == needs_checksum  // It doesn't fit either.
+
+    for command in ["check", "count --up-to 6", "shortest --serials 0-3", "encode --serials 0-3"] {
+      expect stripes("{command} --checksum 7 --repair")
+        == refused("unknown option --repair (see --help)")
+    }
+  })
+}
