@@ -34,6 +34,11 @@ pub fn find_repair(book: Codebook, row: [Dot]) -> Repair? {
   if row.size != book.ranking.length { return none }
   var found: Repair? = none
   for at in 0..row.size {
+    invariant every earlier in 0..at { mends(book, row, earlier) == (found?.at == earlier) }
+    invariant if found is some(repair) {
+      repair.at < at and repair.serial.value() == book.serial_of(flipped(row, repair.at))
+    }
+
     serial = book.decode(flip(row, at)) catch _ { continue }
     if found is not none { return none }
     found = Repair { serial, at }
