@@ -1,9 +1,10 @@
 // What `check`, `encode` and `decode` answer to one operand or line, from text to text.
+import big { Nat }
 import ./codebook { Codebook, Misread, names_misread }
 import ./dots { Dot, flipped, spells }
 import ./legality { is_first_fault, is_legal }
 import ./ranking { ranks_are_distinct }
-import ./repair { alone_mends, find_repair }
+import ./repair { alone_mends, find_repair, flipping_back_mends, one_flip_is_illegal }
 import ./rules { Fault, names_dots }
 import ./scanner { Scanner }
 import ./serials { is_number, parse_serial }
@@ -153,4 +154,37 @@ pub proof fn row_texts_come_back(book: Codebook, text: [u8]) {
   if decode_row(book, text) returns serial and encode_serial(book, serial) returns printed {
     ranks_are_distinct(book.ranking.scanner.rules, dots_in(text), dots_in(printed))
   }
+}
+
+// The text is this serial's pattern with the dot at this index flipped.
+spec fn is_misread_of(book: Codebook, text: [u8], serial: Nat, at: Int) -> Bool {
+  is_row(text)
+    and book.encode(serial) is some(pattern)
+    and 0 <= at < pattern.size
+    and dots_in(text) == flipped(pattern, at)
+}
+
+// With a checksum, one misread dot is always caught, and never credits another serial.
+pub proof fn one_misread_dot_is_caught(book: Codebook, text: [u8], serial: Nat, at: Int) {
+  require book.ranking.scanner.rules.modulus is not none, is_misread_of(book, text, serial, at)
+  claim check_row(book.ranking.scanner, text) fails _
+  claim decode_row(book, text) fails _
+  claim if decode_or_repair_row(book, text) returns line {
+    line == repaired_line(serial.value(), at)
+  }
+
+  if book.encode(serial) is some(pattern) {
+    one_flip_is_illegal(book.ranking.scanner.rules, pattern, at)
+    flipping_back_mends(book, pattern, at)
+  }
+}
+
+// If the modulus is over twice the length, one misread dot is always repaired.
+pub proof fn one_misread_dot_is_repaired(book: Codebook, text: [u8], serial: Nat, at: Int) {
+  require book.ranking.scanner.rules.modulus is some(modulus) and modulus > 2 * book.ranking.length
+  require is_misread_of(book, text, serial, at)
+  claim decode_or_repair_row(book, text) returns line and line == repaired_line(serial.value(), at)
+
+  one_misread_dot_is_caught(book, text, serial, at)
+  if book.encode(serial) is some(pattern) { flipping_back_mends(book, pattern, at) }
 }

@@ -2,6 +2,10 @@
 import big { Nat }
 import ./codebook { Codebook }
 import ./dots { Dot, flip, flipped }
+import ./legality { dark_weight, is_legal, weight_at }
+import ./rules { Modulus, Rules }
+
+part proofs/repair
 
 // The row is this serial's pattern, except for the dot at this index.
 pub data Repair { serial: Nat, at: Size }
@@ -45,4 +49,38 @@ pub fn find_repair(book: Codebook, row: [Dot]) -> Repair? {
   }
 
   found
+}
+
+// With a checksum, no legal pattern is still legal after one dot is flipped.
+pub proof fn one_flip_is_illegal(rules: Rules, pattern: [Dot], at: Int) {
+  require rules.modulus is not none, is_legal(rules, pattern), 0 <= at < pattern.size
+  claim not is_legal(rules, flipped(pattern, at))
+
+  if rules.modulus is some(modulus) {
+    flip_adds_gain(modulus, pattern, at)
+    misread = dark_weight(modulus, flipped(pattern, at))
+    if misread % modulus == 0 {
+      multiples_are_apart(modulus, dark_weight(modulus, pattern), misread)
+    }
+  }
+}
+
+// Flipping the misread dot back always mends the row, so no other dot can be the only one that
+// does. If the modulus is over twice the length, no other does at all.
+pub proof fn flipping_back_mends(book: Codebook, pattern: [Dot], at: Int) {
+  require book.is_pattern(pattern), book.has_serial(book.serial_of(pattern)), 0 <= at < pattern.size
+  claim flipped(flipped(pattern, at), at) == pattern and mends(book, flipped(pattern, at), at)
+  claim if book.ranking.scanner.rules.modulus is some(modulus) and modulus > 2 * pattern.size {
+    alone_mends(book, flipped(pattern, at), at)
+  }
+
+  prove flipped(flipped(pattern, at), at) == pattern
+
+  if book.ranking.scanner.rules.modulus is some(modulus) and modulus > 2 * pattern.size {
+    prove every other in 0..pattern.size {
+      if other != at { not mends(book, flipped(pattern, at), other) }
+    } by {
+      if other != at { two_flips_change_checksum(modulus, pattern, at, other) }
+    }
+  }
 }
