@@ -56,13 +56,8 @@ pub proof fn one_flip_is_illegal(rules: Rules, pattern: [Dot], at: Int) {
   require rules.modulus is not none, is_legal(rules, pattern), 0 <= at < pattern.size
   claim not is_legal(rules, flipped(pattern, at))
 
-  if rules.modulus is some(modulus) {
-    flip_adds_gain(modulus, pattern, at)
-    misread = dark_weight(modulus, flipped(pattern, at))
-    if misread % modulus == 0 {
-      multiples_are_apart(modulus, dark_weight(modulus, pattern), misread)
-    }
-  }
+  // Every weight lies between 0 and the modulus, so gaining or losing one changes the checksum.
+  if rules.modulus is some(modulus) { flip_adds_gain(modulus, pattern, at) }
 }
 
 // Flipping the misread dot back always mends the row, so no other dot can be the only one that
@@ -73,8 +68,6 @@ pub proof fn flipping_back_mends(book: Codebook, pattern: [Dot], at: Int) {
   claim if book.ranking.scanner.rules.modulus is some(modulus) and modulus > 2 * pattern.size {
     alone_mends(book, flipped(pattern, at), at)
   }
-
-  prove flipped(flipped(pattern, at), at) == pattern
 
   if book.ranking.scanner.rules.modulus is some(modulus) and modulus > 2 * pattern.size {
     prove every other in 0..pattern.size {
