@@ -6,10 +6,11 @@ of patterns, only counts, and serials may be of any size.
 
 A row is written with `1` for a dark dot and `0` for a light one. It's a legal pattern if:
 - every bar and space is within the widths given by `--bars` and `--spaces`,
-- it has at most `--ink` dark dots, and
-- it begins with `--marker`, which appears nowhere else in it.
+- it has at most `--ink` dark dots,
+- it begins with `--marker`, which appears nowhere else in it, and
+- its checksum is 0, if `--checksum` is given.
 
-The marker counts toward the length, the ink and the widths.
+The marker counts toward the length, the ink, the widths and the checksum.
 
 ## Running it
 
@@ -51,12 +52,66 @@ input that can't be read or output that can't be written. Lost output stops the 
 in place of any rejected input. A closed pipe, as after `| head`, ends it quietly with 141.
 
 Decode with the same rules and range that you encoded with, since changing either can change every
-pattern. There's no checksum, so a misread row that's still legal may decode to another serial.
+pattern. Without `--checksum`, a misread row that's still legal may decode to another serial.
 Whatever scans a sheet has to read each row from left to right, and leave out the paper around it:
 - **A reversed row may decode to another serial.** Of the 10,000 patterns above, 510 do. Serial 16
   reads backward as 4279.
 - **A row's last bar and the paper after it may look like the marker.** Of those patterns, 573 end
   in `11111`.
+
+## Catching and repairing a misread dot
+
+Every command takes `--checksum M`, for an M from 2 to 1000. From the row's first dot, the dots
+weigh 1, 2 and so on up to M-1, and then from 1 again. The checksum is the total weight of the dark
+dots, modulo M. No dots are set aside for it: only the rows whose checksum is 0 are counted and
+used. It's a rule like the others, so decode a sheet with the M that it was printed with, or with
+none if it had none.
+
+With any M, one misread dot is always caught. `decode --repair`, which needs `--checksum`, also
+mends the row if it's one dot away from the pattern of exactly one serial in the range. That counts
+as success. Any other row gets the same answer or rejection as without `--repair`.
+
+    $ sheet="--bars 2-5 --spaces 2-4 --ink 28 --marker 1111100 --checksum 97 --serials 0-9999"
+    $ tmp/stripes shortest $sheet
+    44 10752
+    $ tmp/stripes encode $sheet 4711
+    11111000111001100111001100111001100011001100
+    $ tmp/stripes decode $sheet 11111000111001100011001100111001100011001100
+    stripes: operand 1: dots 1-44: the checksum is 79, and should be 0
+    $ tmp/stripes decode $sheet --repair 11111000111001100011001100111001100011001100
+    4711 repaired dot 18
+
+**A row with two or more misread dots may still decode, or be repaired, to another serial.**
+`--repair` adds to that risk, so where a wrong serial costs more than a rescan, leave it off.
+
+### Choosing M
+
+- **To catch one misread dot,** 2 is enough, and costs least. A larger M catches more of the rows
+  that have several.
+- **To repair every single dot,** take an M that's just over twice the length. The length depends on
+  M, so run `shortest`, and raise M until it's over twice the length that's printed. With a smaller
+  M, some rows are one dot from several serials, and are rejected.
+- **Don't take 1000 to be safe.** The dark dots have to weigh at least M in all, so an M that's far
+  over twice the length needs more dots and ink, and may leave no patterns at all.
+
+This is what 0-9999 needs with the widths and the marker above. The least ink is the smallest budget
+that holds the range at any length. The other columns are for `--ink 28`, or 35 in the last row. The
+last two were measured on a tenth of the serials.
+
+| M    | Dots | Least ink | One misread dot: repaired | Two: decode wrongly | Two: repaired wrongly |
+|-----:|-----:|----------:|--------------------------:|--------------------:|----------------------:|
+| none |   32 |        18 |                           |                  5% |                       |
+|    2 |   34 |        20 |                       55% |                  5% |                  none |
+|    7 |   37 |        21 |                       78% |                  1% |                    3% |
+|   31 |   41 |        23 |                       95% |                0.1% |                    2% |
+|   97 |   44 |        25 |                       all |                none |                  0.6% |
+|  500 |   45 |        24 |                       all |                none |                  0.4% |
+| 1000 |   56 |        30 |                       all |                none |                  0.2% |
+
+About one pattern in M is left, so with these widths each doubling of M costs about two dots, one of
+them dark. A budget that was enough may no longer be: `--ink 20` holds only 622 serials with an M of
+97. Where little ink limits the patterns, the length can grow nearly M times. With `--ink 8 --spaces
+2-10000`, 0-99 takes 59 dots without a checksum, and 4,797 with 97.
 
 ## Time and memory
 
@@ -74,15 +129,38 @@ A million seven-digit serials convert in about a second. What costs more is long
   hours. Rules that leave little choice stay quick: `--bars 2 --spaces 2-3 --marker 11000` with an
   `--ink` of a billion refuses 0-9 in under 0.1 seconds, even at a million dots.
 
+A checksum multiplies the time and the memory for the counts by up to about M, or more where it
+lengthens the rows much. That's paid once in each run, before any input is read. Short rows hardly
+notice, but long ones do, and `shortest` is still the cheap one to ask first. With the widths above:
+
+| Serials  | `--ink` | M    | Dots | `shortest`    | Starting `encode` or `decode` |
+|----------|--------:|-----:|-----:|---------------|-------------------------------|
+| 0-9999   |      28 |   97 |   44 | 0.01 s, 15 MB | 0.02 s, 15 MB                 |
+| 0-9999   |      40 | 1000 |   56 | 0.02 s, 15 MB | 0.06 s, 40 MB                 |
+| 128 bits |     150 |    2 |  242 | 0.02 s, 15 MB | 0.02 s, 15 MB                 |
+| 128 bits |     150 |   97 |  252 | 1 s, 20 MB    | 3 s, 1.5 GB                   |
+| 128 bits |     150 |  601 |  257 | 9 s, 100 MB   | 30 s, 8 GB                    |
+
+`--repair` needs no more memory. It tries each dot of a row that doesn't decode, so its time grows
+with the square of the length. Repairing 10,000 rows of 44 dots takes about 0.1 seconds, and a
+million rows of 56 dots take about 10.
+
 ## What's proved, and what's only tested
 
-These are proved for any rules and any range. src/legality.stet defines "legal", dictionary order
-and the order of faults for them.
+These are proved for any rules and any range, with or without a checksum. src/legality.stet defines
+"legal", the checksum, dictionary order and the order of faults for them.
 - **Serials come back.** The text of every serial in the range becomes the text of a legal pattern,
   so the start marker never appears elsewhere in it. Decoding that gives the same digits, without
   any leading zeros. No other text gets a pattern.
-- **Nothing else decodes.** No other row decodes to that serial, and a row that's illegal, unused or
-  of the wrong length is rejected. `check` accepts exactly the legal rows.
+- **Nothing else decodes.** Without `--repair`, no other row decodes to that serial, and a row
+  that's illegal, unused or of the wrong length is rejected. `check` accepts exactly the legal rows.
+- **One misread dot is caught.** With a checksum, `check` and `decode` reject a serial's pattern
+  that has one dot flipped. `--repair` either rejects it too, or gives that serial and that dot.
+- **With M over twice the length, it's repaired,** to the right serial and dot.
+- **A repair is never a guess.** A row that doesn't decode is repaired just when it's one dot from
+  the pattern of exactly one serial in the range, and the answer names that serial and dot. Any
+  other row gets the same answer or message as without `--repair`. No row is repaired unless
+  `--repair` and a checksum were both given.
 - **The order is fixed.** Serials take the patterns in dictionary order, with light before dark. The
   range's first serial has the first pattern, and none is skipped.
 - **Counts are exact.** `count` prints each length in turn, with its number of legal patterns.
@@ -108,15 +186,17 @@ The proofs suppose that memory lasts, including the stack for converting huge nu
 nothing about time.
 
 These are only tested:
-- splitting the command line into options and operands, and reading `--ink`, `--up-to` and
-  `--max-length`, with its default
+- splitting the command line into options and operands, and reading `--ink`, `--up-to`,
+  `--checksum`, `--repair` and `--max-length`, with its default
+- that `decode` tries repairs when it's given `--repair`, and how it refuses that without a checksum
 - that a range that doesn't fit is refused promptly, with nothing read or printed
 - that the command runs at all, and is handed its operands
 - splitting the input into lines, printing their answers in order, and stopping at a rejected one
 - stopping soon after output is lost
-- the rest of each message, including the words for the rule that was broken and the numbers in
-  "too few patterns", and the exit codes
+- the rest of each message, including the words for the rule that was broken, the checksum that it
+  gives and the numbers in "too few patterns", and the exit codes
 
 The tests also compare the program with a separate model that tries every short row, for its
-verdict, its fault and its serial. They pin the patterns of a million serials too, in case a change
-to the definition of "legal" should renumber printed sheets.
+verdict, its fault, its serial and its repair. That sheets printed without a checksum keep their
+patterns is tested too: the patterns of a million serials are pinned, in case a change to the
+definition of "legal" should renumber them.
