@@ -90,13 +90,14 @@ as success. Any other row gets the same answer or rejection as without `--repair
   that have several.
 - **To repair every single dot,** take an M that's just over twice the length. The length depends on
   M, so run `shortest`, and raise M until it's over twice the length that's printed. With a smaller
-  M, some rows are one dot from several serials, and are rejected.
-- **Don't take 1000 to be safe.** The dark dots have to weigh at least M in all, so an M that's far
-  over twice the length needs more dots and ink, and may leave no patterns at all.
+  M, some rows may be one dot from several serials, and are then rejected. At 500 dots or more, no M
+  is large enough to rule that out.
+- **Go no higher than you need.** The dark dots have to weigh at least M in all, so an M that's far
+  over twice the length needs more dots and ink. With `--ink 28`, 1000 leaves no patterns at all.
 
 This is what 0-9999 needs with the widths and the marker above. The least ink is the smallest budget
 that holds the range at any length. The other columns are for `--ink 28`, or 35 in the last row. The
-last two were measured on a tenth of the serials.
+last two columns were measured on a tenth of the serials.
 
 | M    | Dots | Least ink | One misread dot: repaired | Two: decode wrongly | Two: repaired wrongly |
 |-----:|-----:|----------:|--------------------------:|--------------------:|----------------------:|
