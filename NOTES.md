@@ -1,7 +1,13 @@
 # Notes
 
 ## Open questions about the spec
-None.
+- **With a checksum, should a row be answered as reversed if it's also one dot from another serial's
+  pattern?** The ticket for `--either-way` would have it so, but that breaks rules 14 and 15, which
+  it doesn't name. So they're kept, and such a row is treated as without `--either-way`. With
+  `--bars 2-5 --spaces 2-4 --ink 28 --marker 1111100 --checksum 101 --serials 0-9999`, the row
+  `11111000011001100110001100011000011000011111` is both 34 backward and 679 with dot 20 misread.
+  It's rejected, or with `--repair` gives `679 repaired dot 20`, even if the sheet was really 34.
+  README.md says how many sheets that affects.
 
 ## Rules that must always hold
 1. Every serial number in my range gets a pattern, and that pattern decodes to the same number.
@@ -9,10 +15,11 @@ None.
 3. Every pattern begins with the start marker, and has it nowhere else, even overlapping the first.
 4. The count at each length is exactly the number of legal patterns.
 5. The chosen length has enough patterns for my range, and no shorter length has.
-6. A row is never decoded unless it's the pattern of a serial in my range. The one exception is that
+6. A row is never decoded unless it's the pattern of a serial in my range, with two exceptions.
    `--repair` takes a row that's one dot from exactly one such pattern, and names that dot.
-7. An illegal row is rejected with the position at fault, unless it's repaired. A row that can't be
-   repaired is rejected just as without `--repair`.
+   `--either-way` takes a row that, read backward, is exactly such a pattern, and says "reversed".
+7. An illegal row is rejected with the position at fault, unless it's repaired or answered as
+   reversed. A row that's rejected has the same message as without `--repair` and `--either-way`.
 8. Serials take the patterns in dictionary order, with light before dark, starting from the range's
    first. Sheets that are already printed depend on this order.
 9. If a run succeeds or names a rejected input, all the answers before that were written.
@@ -24,15 +31,23 @@ None.
 13. With `--checksum`, every pattern has a checksum of 0, and counts, lengths and serials go by
     those patterns alone.
 14. With a checksum, a serial's pattern with one dot flipped is never legal, and never gives another
-    serial, with or without `--repair`.
+    serial, with or without `--repair` and `--either-way`.
 15. If the checksum's M is over twice the length, `--repair` gives back the right serial and dot for
     every such row.
 16. Sheets that were printed without a checksum keep their patterns and their serials.
+17. With `--either-way`, a row that decodes as it stands is answered as usual. Otherwise, a serial's
+    pattern read backward is answered as reversed, unless rule 14 forbids that.
+18. Any other row is answered or rejected just as without `--either-way`. So it's only repaired as
+    it stands, and is never turned around for that.
+19. Without `--either-way`, no row is read backward, and no time is spent on that.
 
 ## Other rules
 - The paper around a row isn't part of the pattern, so a reader has to know the length. A pattern
   may end in a bar or a space, and those at its edges obey the limits like any other.
-- Rows are read from left to right. Nothing rules out a pattern that's another one reversed.
+- Nothing rules out a pattern that's another one reversed, or that's the same both ways. Neither is
+  ever answered as reversed.
+- A legal pattern that the range doesn't use is answered as reversed if it's a serial's pattern
+  backward. Being one dot from an unused pattern doesn't stand in the way of that answer.
 - The marker obeys the limits, and counts toward the length and the ink. Its last bar or space runs
   on into the dots after it.
 - The ink budget is a total for the row, and not a share of it or a limit on a sliding window.
