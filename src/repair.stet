@@ -51,6 +51,19 @@ pub fn find_repair(book: Codebook, row: [Dot]) -> Repair? {
   found
 }
 
+// Whether any serial's pattern, or several, differs from the row in exactly one dot.
+pub fn is_one_dot_off(book: Codebook, row: [Dot]) -> Bool {
+  claim result == any at in 0..row.size { mends(book, row, at) }
+  claim never panics
+
+  for at in 0..row.size {
+    _ = book.decode(flip(row, at)) catch _ { continue }
+    return true
+  }
+
+  false
+}
+
 // With a checksum, no legal pattern is still legal after one dot is flipped.
 pub proof fn one_flip_is_illegal(rules: Rules, pattern: [Dot], at: Int) {
   require rules.modulus is not none, is_legal(rules, pattern), 0 <= at < pattern.size
