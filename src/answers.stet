@@ -5,6 +5,7 @@ import ./dots { Dot, flipped, spells }
 import ./legality { is_first_fault, is_legal }
 import ./ranking { ranks_are_distinct }
 import ./repair { alone_mends, find_repair, flipping_back_mends, one_flip_is_illegal }
+import ./reversal { checksum_must_catch, find_reversal, is_backward_pattern }
 import ./rules { Fault, names_dots }
 import ./scanner { Scanner }
 import ./serials { is_number, parse_serial }
@@ -133,6 +134,46 @@ pub fn decode_or_repair_row(book: Codebook, text: [u8]) -> Text {
     row = dots.parse(text) catch _ { fail rejection }
     repair = find_repair(book, row) else fail rejection
     "{repair.serial.decimal()} repaired dot {repair.at + 1}"
+  }
+}
+
+// This is `decode` without `--either-way`.
+pub fn decode_as_it_stands(book: Codebook, text: [u8], may_repair: Bool) -> Text {
+  if may_repair { decode_or_repair_row(book, text) } else { decode_row(book, text) }
+}
+
+spec fn reversed_line(serial: Int) -> [u8] { decimal(serial) + " reversed" }
+
+// These are the rows that `--either-way` answers as reversed.
+spec fn is_upside_down(book: Codebook, text: [u8]) -> Bool {
+  row = dots_in(text)
+  is_row(text)
+    and not (book.is_pattern(row) and book.has_serial(book.serial_of(row)))
+    and is_backward_pattern(book, row)
+    and not checksum_must_catch(book, row)
+}
+
+// This is `decode --either-way`.
+pub fn decode_either_way(book: Codebook, text: [u8], may_repair: Bool) -> Text {
+  claim if is_upside_down(book, text) {
+    succeeds and result == reversed_line(book.serial_of(dots_in(text).reversed()))
+  }
+
+  claim if succeeds and not is_upside_down(book, text) {
+    decode_as_it_stands(book, text, may_repair) returns plain and plain == result
+  }
+
+  claim if fails e {
+    decode_as_it_stands(book, text, may_repair) fails plain and plain == e
+  }
+
+  claim never panics except ["deep recursion"]  // Big numbers are converted by halves.
+  claim terminates
+
+  decode_row(book, text) catch _ {
+    serial =
+      find_reversal(book, parse_row(text)) else return decode_as_it_stands(book, text, may_repair)
+    "{serial.decimal()} reversed"
   }
 }
 

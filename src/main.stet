@@ -3,12 +3,14 @@ import cli
 import io
 import system
 import ./answers {
-  Rejection, check_row, decode_or_repair_row, decode_row, encode_serial, parse_row,
+  Rejection, check_row, decode_as_it_stands, decode_either_way, decode_or_repair_row, decode_row,
+  encode_serial, parse_row,
 }
 import ./census { Census, MaxLength, TooFew }
 import ./codebook { Codebook, fits_within, has_room }
 import ./dots { spells }
 import ./legality { is_legal_so_far, pattern_count }
+import ./reversal { find_reversal }
 import ./rules { Modulus, Rules, Widths }
 import ./scanner { Scanner }
 import ./serials { Serials }
@@ -58,7 +60,8 @@ Numbering is cli.Cli {
 }
 
 data Decoding {
-  repair: Bool,  // mend a row that has one misread dot (needs --checksum)
+  repair: Bool,      // mend a row that has one misread dot (needs --checksum)
+  either_way: Bool,  // also take a row that's backward, from a sheet that was fed upside down
 }
 
 Decoding is cli.Cli
@@ -236,6 +239,13 @@ fn run(options: Options) {
       and book.ranking.scanner.rules.modulus is not none
   }
 
+  // A row is read backward only if the user asked for that.
+  claim before find_reversal(book, _) {
+    options.command is :decode(_, numbering, decoding)
+      and decoding.either_way
+      and options.gives_book(numbering, book)
+  }
+
   // However loose the rules are, no command counts rows that are longer than the user allowed.
   claim before Census.lengthen(counted) {
     (options.command is :count(lengths) and counted.length < lengths.up_to)
@@ -253,10 +263,10 @@ fn run(options: Options) {
     }
     :decode(rows, numbering, decoding) => {
       book = codebook_for(scanner, numbering.serials, numbering.max_length)
-      answer_each(rows, text => if decoding.repair {
-        decode_or_repair_row(book, text)
+      answer_each(rows, text => if decoding.either_way {
+        decode_either_way(book, text, decoding.repair)
       } else {
-        decode_row(book, text)
+        decode_as_it_stands(book, text, decoding.repair)
       })
     }
   }

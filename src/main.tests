@@ -415,3 +415,101 @@ test "only decode takes --repair, and only with a checksum" with scenarios {
     }
   })
 }
+
+test "--either-way names a backward row's serial, and goes on until a row is rejected"
+    with scenarios {
+  with_tool(() => {
+    command = "decode {readme_options} --either-way"
+    rows = "11111000111000111000011000011100\n"
+      + "00111000011000011100011100011111\n"
+      + "00011000011000011000011000011111\n"
+      + "11100111001110000111001110011111\n"
+      + "11111000011000011000011000011000\n"
+    answers = "4711\n4711 reversed\n0 reversed\n9999 reversed\n0\n"
+    expect run_command(command, input: rows) == printed(answers)
+    expect run_command("{command} {rows.replace("\n", " ")}") == printed(answers)
+
+    damaged = "11100111001110000111001110011111\n00001111001110000111001110011111\n"
+    expect run_command(command, input: damaged)
+      == rejected("line 2: dot 1: expected the start marker 1111100", stdout: "9999 reversed\n")
+    expect run_command(command, input: "0011x000011000011100011100011111\n")
+      == rejected("line 1: dot 5: expected 0 or 1")
+  })
+}
+
+// 16 and 4279 are each other backward, 2 is the same both ways, and 26 backward has the marker.
+test "a row that decodes as it stands isn't read backward" with scenarios {
+  with_tool(() => {
+    rows = "11111000011000011000011100011111\n"
+      + "11111000111000011000011000011111\n"
+      + "11111000011000011000011000011111\n"
+      + "11111001111000011000011000011111\n"
+    expect run_command("decode {readme_options} --either-way", input: rows)
+      == printed("16\n4279\n2\n26 reversed\n")
+  })
+}
+
+test "--either-way changes no message for a row that isn't a backward pattern" with scenarios {
+  with_tool(() => {
+    for case in Undecodable.all {
+      expect stripes("decode --serials 1-6 --either-way", input: "{case.row}\n")
+        == rejected("line 1: {case.message}")
+    }
+
+    command = "decode {sheet_rules} --checksum 97 --serials 0-9999 --either-way --repair"
+    for case in Unrepairable.all {
+      expect run_command("{command} {case.row}") == rejected("operand 1: {case.message}")
+    }
+  })
+}
+
+test "--either-way works with a checksum, and a row is only repaired as it stands" with scenarios {
+  with_tool(() => {
+    command = "decode {sheet_rules} --checksum 97 --serials 0-9999 --either-way"
+    misread = "11111000111001100011001100111001100011001100\n"
+    expect run_command(command, input: "00110011000110011100110011100110011100011111\n" + misread)
+      == rejected(
+        "line 2: dots 1-44: the checksum is 79, and should be 0",
+        stdout: "4711 reversed\n",
+      )
+
+    rows = "11111000111001100111001100111001100011001100\n"
+      + "11000110000111100110000110011100011110011111\n"
+      + misread
+      + "00110011000110011100110011000110011100011111\n"
+    expect run_command("{command} --repair", input: rows) == rejected(
+      "line 4: dot 1: expected the start marker 1111100",
+      stdout: "4711\n9999 reversed\n4711 repaired dot 18\n",
+    )
+  })
+}
+
+test "with a checksum, a misread dot never passes for another serial reversed" with scenarios {
+  with_tool(() => {
+    command = "decode {sheet_rules} --serials 0-9999 {each("", "--either-way")}"
+
+    // This is 34 backward, and 679 with dot 20 misread.
+    row = "11111000011001100110001100011000011000011111"
+    expect run_command("{command} --checksum 101 {row}")
+      == rejected("operand 1: dots 1-44: the checksum is 81, and should be 0")
+    expect run_command("{command} --checksum 101 --repair {row}")
+      == printed("679 repaired dot 20\n")
+
+    // This is 28 backward, and one dot from both 3920 and 3937, so it can't be repaired either.
+    expect run_command("{command} --checksum 7 --repair 1111100011001111000011000011000011111")
+      == rejected("operand 1: dots 1-37: the checksum is 2, and should be 0")
+  })
+}
+
+test "only decode takes --either-way, and without it a backward row is rejected" with scenarios {
+  with_tool(() => {
+    expect run_command("decode {readme_options}", input: "00111000011000011100011100011111\n")
+      == rejected("line 1: dot 1: expected the start marker 1111100")
+
+    unknown = refused("unknown option --either-way (see --help)")
+    expect run_command("encode {readme_options} --either-way", input: "4711\n") == unknown
+    for command in ["check", "count --up-to 6", "shortest --serials 0-3"] {
+      expect stripes("{command} --either-way") == unknown
+    }
+  })
+}
