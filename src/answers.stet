@@ -1,6 +1,6 @@
 // What `check`, `encode` and `decode` answer to one operand or line, from text to text.
 import big { Nat }
-import ./codebook { Codebook, Misread, names_misread }
+import ./codebook { Codebook, Misread, names_misread, nothing_else_decodes }
 import ./dots { Dot, flipped, spells }
 import ./legality { is_first_fault, is_legal }
 import ./ranking { ranks_are_distinct }
@@ -155,6 +155,7 @@ spec fn is_upside_down(book: Codebook, text: [u8]) -> Bool {
 
 // This is `decode --either-way`.
 pub fn decode_either_way(book: Codebook, text: [u8], may_repair: Bool) -> Text {
+  claim if decode_row(book, text) returns serial { succeeds and result == serial }
   claim if is_upside_down(book, text) {
     succeeds and result == reversed_line(book.serial_of(dots_in(text).reversed()))
   }
@@ -197,6 +198,20 @@ pub proof fn row_texts_come_back(book: Codebook, text: [u8]) {
   }
 }
 
+// An answer only says "reversed" if the row, read backward, is what's printed for that serial.
+pub proof fn reversed_rows_are_exact(book: Codebook, text: [u8], may_repair: Bool) {
+  claim if decode_either_way(book, text, may_repair) returns line and line.ends_with("reversed") {
+    book.decode(dots_in(text).reversed()) returns serial
+      and line == reversed_line(serial.value())
+      and book.encode(serial) is some(printed)
+      and printed == dots_in(text).reversed()
+  }
+
+  if book.decode(dots_in(text).reversed()) returns serial {
+    nothing_else_decodes(book, dots_in(text).reversed(), serial)
+  }
+}
+
 // The text is this serial's pattern with the dot at this index flipped.
 spec fn is_misread_of(book: Codebook, text: [u8], serial: Nat, at: Int) -> Bool {
   is_row(text)
@@ -214,6 +229,11 @@ pub proof fn one_misread_dot_is_caught(book: Codebook, text: [u8], serial: Nat, 
     line == repaired_line(serial.value(), at)
   }
 
+  claim decode_either_way(book, text, may_repair: false) fails _
+  claim if decode_either_way(book, text, may_repair: true) returns line {
+    line == repaired_line(serial.value(), at)
+  }
+
   if book.encode(serial) is some(pattern) {
     one_flip_is_illegal(book.ranking.scanner.rules, pattern, at)
     flipping_back_mends(book, pattern, at)
@@ -225,6 +245,8 @@ pub proof fn one_misread_dot_is_repaired(book: Codebook, text: [u8], serial: Nat
   require book.ranking.scanner.rules.modulus is some(modulus) and modulus > 2 * book.ranking.length
   require is_misread_of(book, text, serial, at)
   claim decode_or_repair_row(book, text) returns line and line == repaired_line(serial.value(), at)
+  claim decode_either_way(book, text, may_repair: true) returns line
+    and line == repaired_line(serial.value(), at)
 
   one_misread_dot_is_caught(book, text, serial, at)
   if book.encode(serial) is some(pattern) { flipping_back_mends(book, pattern, at) }
