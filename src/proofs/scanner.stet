@@ -97,6 +97,7 @@ proof fn accepted_dot_is_legal(rules: Rules, row: [Dot], state: State, dot: Dot,
     }
   }
 
+  // A solid stretch that ends at the new dot lies within the last bar or space, so isn't too wide.
   prove every start in 0..longer.size {
     if is_solid(longer, start, longer.size) {
       start >= longer.size - next.width and longer[start] == dot
