@@ -53,9 +53,9 @@ in place of any rejected input. A closed pipe, as after `| head`, ends it quietl
 
 Decode with the same rules and range that you encoded with, since changing either can change every
 pattern. Without `--checksum`, a misread row that's still legal may decode to another serial.
-Whatever scans a sheet has to read each row from left to right, and leave out the paper around it:
-- **A reversed row may decode to another serial.** Of the 10,000 patterns above, 510 do. Serial 16
-  reads backward as 4279.
+Whatever scans a sheet should read each row from left to right, and leave out the paper around it:
+- **A reversed row may decode to another serial,** even with `--either-way`. See
+  [Sheets that were fed upside down](#sheets-that-were-fed-upside-down).
 - **A row's last bar and the paper after it may look like the marker.** Of those patterns, 573 end
   in `11111`.
 
@@ -114,6 +114,50 @@ them dark. A budget that was enough may no longer be: `--ink 20` holds only 622 
 97. Where little ink limits the patterns, the length can grow nearly M times. With `--ink 8 --spaces
 2-10000`, 0-99 takes 59 dots without a checksum, and 4,797 with 97.
 
+## Sheets that were fed upside down
+
+Such a sheet gives its row from right to left. `decode --either-way` takes it, with or without
+`--checksum`. No pattern changes, so it works on sheets that are already printed.
+
+    $ tmp/stripes decode $rules --serials 0-9999 --either-way 00111000011000011100011100011111
+    4711 reversed
+
+A row that decodes as it stands is answered as usual. Otherwise, if it's a serial's pattern when
+read backward, the answer is that serial and "reversed", which counts as success. Any other row is
+answered or rejected as without the option, with its dots counted from the left as given. So
+`--repair` mends a row only as it stands, and never turns it around.
+
+There are two limits:
+- **A backward row that happens to be another serial's pattern still reads as that serial,** with
+  no warning. With `$rules` above, that's 510 of the 10,000 serials, or about 5%. Serial 16 reads
+  backward as 4279. With `$sheet`, whose M is 97, there are none.
+- **With a checksum, a backward row that's one dot from another serial's pattern isn't answered as
+  reversed.** It can't be told from that other sheet with a misread dot, which the checksum has to
+  catch. So it's treated as without `--either-way`: it's rejected, or **`--repair` may credit it to
+  that other serial.** With `$sheet`, there are none of these either.
+
+This is how many of the 10,000 sheets for 0-9999 meet each limit when they're fed upside down, with
+the widths and the marker above. All the others give their own serial.
+
+| M    | `--ink` | Read as another serial | Not reversed, as one dot from another |
+|-----:|--------:|-----------------------:|--------------------------------------:|
+| none |      20 |                    510 |                                       |
+| none |      28 |                    536 |                                       |
+|    2 |      28 |                    526 |                                     0 |
+|    7 |      28 |                     24 |                                   484 |
+|   31 |      28 |                    130 |                                   141 |
+|   90 |      28 |                    480 |                                     0 |
+|   97 |      28 |                      0 |                                     0 |
+|  101 |      28 |                      0 |                                    30 |
+|  500 |      28 |                      0 |                                     0 |
+| 1000 |      35 |                      0 |                                     0 |
+
+As 90 and 101 show, a large M rules out neither, so count them for your own rules and range.
+
+The option also adds a risk. A row with a misread dot, or with a checksum two or more, may happen to
+be another serial's pattern backward. With `$rules`, 4279 with dot 8 misread gives `26 reversed`,
+where it would otherwise be rejected.
+
 ## Time and memory
 
 A million seven-digit serials convert in about a second. What costs more is long patterns:
@@ -146,6 +190,10 @@ notice, but long ones do, and `shortest` is still the cheap one to ask first. Wi
 with the square of the length. Repairing 10,000 rows of 44 dots takes about 0.1 seconds, and a
 million rows of 56 dots take about 10.
 
+`--either-way` needs no more memory either. A million backward rows take a little over a second.
+With a checksum it tries each dot of a backward pattern, as `--repair` does, so a million of 60 dots
+take about 5 seconds, and a single one of a million dots about 35.
+
 ## What's proved, and what's only tested
 
 These are proved for any rules and any range, with or without a checksum. src/legality.stet defines
@@ -153,15 +201,21 @@ These are proved for any rules and any range, with or without a checksum. src/le
 - **Serials come back.** The text of every serial in the range becomes the text of a legal pattern,
   so the start marker never appears elsewhere in it. Decoding that gives the same digits, without
   any leading zeros. No other text gets a pattern.
-- **Nothing else decodes.** Without `--repair`, no other row decodes to that serial, and a row
-  that's illegal, unused or of the wrong length is rejected. `check` accepts exactly the legal rows.
+- **Nothing else decodes.** Without `--repair` or `--either-way`, no other row decodes to that
+  serial, and a row that's illegal, unused or of the wrong length is rejected. `check` accepts
+  exactly the legal rows.
 - **One misread dot is caught.** With a checksum, `check` and `decode` reject a serial's pattern
   that has one dot flipped. `--repair` either rejects it too, or gives that serial and that dot.
-- **With M over twice the length, it's repaired,** to the right serial and dot.
-- **A repair is never a guess.** A row that doesn't decode is repaired just when it's one dot from
-  the pattern of exactly one serial in the range, and the answer names that serial and dot. Any
-  other row gets the same answer or message as without `--repair`. No row is repaired unless
-  `--repair` and a checksum were both given.
+- **With M over twice the length, it's repaired,** to the right serial and dot. This and the last
+  hold with `--either-way` too, for a sheet that's the right way up.
+- **A repair is never a guess.** A row that doesn't decode, and isn't answered as reversed, is
+  repaired just when it's one dot from the pattern of exactly one serial in the range, and the
+  answer names that serial and dot. Any other row gets the same answer or message as without
+  `--repair`. No row is repaired unless `--repair` and a checksum were both given.
+- **A reversed answer is exact.** A row is answered as reversed only if, read backward, it's that
+  serial's pattern. With `--either-way` every such row is, unless it decodes as it stands, or there's
+  a checksum and it's one dot from a serial's pattern. Any other row gets the same answer or message
+  as without the option. No row is read backward unless the option was given.
 - **The order is fixed.** Serials take the patterns in dictionary order, with light before dark. The
   range's first serial has the first pattern, and none is skipped.
 - **Counts are exact.** `count` prints each length in turn, with its number of legal patterns.
@@ -188,8 +242,9 @@ nothing about time.
 
 These are only tested:
 - splitting the command line into options and operands, and reading `--ink`, `--up-to`,
-  `--checksum`, `--repair` and `--max-length`, with its default
+  `--checksum`, `--repair`, `--either-way` and `--max-length`, with its default
 - that `decode` tries repairs when it's given `--repair`, and how it refuses that without a checksum
+- that `decode` tries rows backward when it's given `--either-way`, and the table of its limits
 - that a range that doesn't fit is refused promptly, with nothing read or printed
 - that the command runs at all, and is handed its operands
 - splitting the input into lines, printing their answers in order, and stopping at a rejected one
