@@ -134,7 +134,8 @@ There are two limits:
 - **With a checksum, a backward row that's one dot from another serial's pattern isn't answered as
   reversed.** It can't be told from that other sheet with a misread dot, which the checksum has to
   catch. So it's treated as without `--either-way`: it's rejected, or **`--repair` may credit it to
-  that other serial.** With `$sheet`, there are none of these either.
+  that other serial.** If that very dot is misread too, it simply reads as that serial. With
+  `$sheet`, there are none of these either.
 
 This is how many of the 10,000 sheets for 0-9999 meet each limit when they're fed upside down, with
 the widths and the marker above. All the others give their own serial.
@@ -206,16 +207,16 @@ These are proved for any rules and any range, with or without a checksum. src/le
   exactly the legal rows.
 - **One misread dot is caught.** With a checksum, `check` and `decode` reject a serial's pattern
   that has one dot flipped. `--repair` either rejects it too, or gives that serial and that dot.
-- **With M over twice the length, it's repaired,** to the right serial and dot. This and the last
-  hold with `--either-way` too, for a sheet that's the right way up.
+- **With M over twice the length, it's repaired,** to the right serial and dot. For a sheet that's
+  the right way up, `--either-way` changes neither the catching nor the repair.
 - **A repair is never a guess.** A row that doesn't decode, and isn't answered as reversed, is
   repaired just when it's one dot from the pattern of exactly one serial in the range, and the
   answer names that serial and dot. Any other row gets the same answer or message as without
   `--repair`. No row is repaired unless `--repair` and a checksum were both given.
 - **A reversed answer is exact.** A row is answered as reversed only if, read backward, it's that
-  serial's pattern. With `--either-way` every such row is, unless it decodes as it stands, or there's
-  a checksum and it's one dot from a serial's pattern. Any other row gets the same answer or message
-  as without the option. No row is read backward unless the option was given.
+  serial's pattern. With `--either-way` every such row is, unless it decodes as it stands, or
+  there's a checksum and it's one dot from a serial's pattern. Any other row gets the same answer or
+  message as without the option. No row is read backward unless the option was given.
 - **The order is fixed.** Serials take the patterns in dictionary order, with light before dark. The
   range's first serial has the first pattern, and none is skipped.
 - **Counts are exact.** `count` prints each length in turn, with its number of legal patterns.
