@@ -67,9 +67,10 @@ dots, modulo M. No dots are set aside for it: only the rows whose checksum is 0 
 used. It's a rule like the others, so decode a sheet with the M that it was printed with, or with
 none if it had none.
 
-With any M, one misread dot is always caught. `decode --repair`, which needs `--checksum`, also
-mends the row if it's one dot away from the pattern of exactly one serial in the range. That counts
-as success. Any other row gets the same answer or rejection as without `--repair`.
+With any M, one misread dot is always caught, if the sheet is the right way up. `decode --repair`,
+which needs `--checksum`, also mends the row if it's one dot away from the pattern of exactly one
+serial in the range. That counts as success. Any other row gets the same answer or rejection as
+without `--repair`.
 
     $ sheet="--bars 2-5 --spaces 2-4 --ink 28 --marker 1111100 --checksum 97 --serials 0-9999"
     $ tmp/stripes shortest $sheet
@@ -155,6 +156,9 @@ the widths and the marker above. All the others give their own serial.
 
 As 90 and 101 show, a large M rules out neither, so count them for your own rules and range.
 
+Those counts are for sheets with no misread dot. **An upside-down sheet that has one may be repaired
+to another serial,** even with `$sheet`, where `--repair` does that to about 0.4% of such rows.
+
 The option also adds a risk. A row with a misread dot, or with a checksum two or more, may happen to
 be another serial's pattern backward. With `$rules`, 4279 with dot 8 misread gives `26 reversed`,
 where it would otherwise be rejected.
@@ -199,24 +203,29 @@ take about 5 seconds, and a single one of a million dots about 35.
 
 These are proved for any rules and any range, with or without a checksum. src/legality.stet defines
 "legal", the checksum, dictionary order and the order of faults for them.
-- **Serials come back.** The text of every serial in the range becomes the text of a legal pattern,
-  so the start marker never appears elsewhere in it. Decoding that gives the same digits, without
-  any leading zeros. No other text gets a pattern.
+
+The proofs are about the row that `decode` is given, and can't tell which sheet it came from. A
+sheet can still give another serial if it's upside down, is decoded with other rules or another
+range, or has two or more misread dots. Without a checksum, one misread dot can be enough.
+
+- **Serials come back.** Every serial in the range becomes a legal pattern, so the start marker
+  never appears elsewhere in it. Decoding that gives the same digits, without any leading zeros.
+  `encode` rejects anything else.
 - **Nothing else decodes.** Without `--repair` or `--either-way`, no other row decodes to that
   serial, and a row that's illegal, unused or of the wrong length is rejected. `check` accepts
   exactly the legal rows.
-- **One misread dot is caught.** With a checksum, `check` and `decode` reject a serial's pattern
-  that has one dot flipped. `--repair` either rejects it too, or gives that serial and that dot.
-- **With M over twice the length, it's repaired,** to the right serial and dot. For a sheet that's
-  the right way up, `--either-way` changes neither the catching nor the repair.
-- **A repair is never a guess.** A row that doesn't decode, and isn't answered as reversed, is
-  repaired just when it's one dot from the pattern of exactly one serial in the range, and the
-  answer names that serial and dot. Any other row gets the same answer or message as without
-  `--repair`. No row is repaired unless `--repair` and a checksum were both given.
-- **A reversed answer is exact.** A row is answered as reversed only if, read backward, it's that
-  serial's pattern. With `--either-way` every such row is, unless it decodes as it stands, or
-  there's a checksum and it's one dot from a serial's pattern. Any other row gets the same answer or
-  message as without the option. No row is read backward unless the option was given.
+- **One misread dot is caught, on a sheet that's the right way up.** With a checksum, `check` and
+  `decode` reject a serial's pattern that has one dot flipped. `--repair` either rejects it too, or
+  gives that serial and that dot. If M is over twice the length, it always gives them.
+  `--either-way` changes none of this.
+- **A repair is the only one that fits.** A row is repaired only if `--repair` and a checksum were
+  given, and it's one dot from the pattern of exactly one serial in the range. The answer names that
+  serial and dot. Every such row is repaired, and any other gets the same answer or message as
+  without `--repair`.
+- **A reversed answer is an exact match.** A row is answered as reversed only if `--either-way` was
+  given, and the row read backward is that serial's pattern. Every such row is, with two exceptions:
+  one that decodes as it stands and, with a checksum, one that's a single dot from a serial's
+  pattern. Those and all other rows get the same answer or message as without the option.
 - **The order is fixed.** Serials take the patterns in dictionary order, with light before dark. The
   range's first serial has the first pattern, and none is skipped.
 - **Counts are exact.** `count` prints each length in turn, with its number of legal patterns.
@@ -229,10 +238,10 @@ These are proved for any rules and any range, with or without a checksum. src/le
   the length and each serial's pattern.
 - **The right fault is reported.** It's a real fault, and the one that NOTES.md puts first, even if
   two show at one dot or the length is wrong too. The message names its dots, counted from 1.
-- **Options mean what they say.** Widths and a range that are accepted have the values that were
-  written. No command runs but the one that was asked for, and it gets the rules, range and lengths
-  that were given. A range is a bad option only if it's malformed or backward, widths only for that
-  or for being 0 or over 2^56, and a marker only if it's malformed or already breaks a rule.
+- **Options mean what they say.** Widths, a range and a marker are read as they were written. Only
+  the command that was asked for runs, and it gets the rules, range and lengths that were read.
+- **Good widths, ranges and markers are accepted.** One that's well formed is refused only if its
+  two ends are in the wrong order, a width is 0 or over 2^56, or the marker already breaks a rule.
 - **No row or serial causes a crash or an endless loop,** and nor does working out the counts for
   `encode` and `decode`.
 - **Lost output isn't passed over.** A command only succeeds or rejects an input once the library
