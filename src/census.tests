@@ -83,3 +83,22 @@ test "a length is found even though shorter and longer ones have no patterns" {
     == ["1", "0", "1", "2", "0"]
   expect shortest(scanner, Nat.from_u64(2), 10_000).length == 17
 }
+
+// A length's time and memory go by its number of states.
+fn most_states(rules: Rules, longest: Size) -> Int {
+  var census = Census(Scanner(rules)), most = 0
+  while census.length < longest {
+    census.lengthen()
+    most = max(most, census.rows.size)
+  }
+
+  most
+}
+
+test "with limits that no row can break, longer rows need no more states at each length" {
+  for model in models() {
+    for at, rules in model.without_limits(60) {
+      expect most_states(model.without_limits(120)[at], 120) == most_states(rules, 60)
+    }
+  }
+}

@@ -166,6 +166,16 @@ test "a range that doesn't fit in the maximum is refused, whatever the input" wi
   })
 }
 
+// The marker and one space make a row of 32 dots only if a space may be 27 wide.
+test "a limit on spaces that a row can just reach is kept" with scenarios {
+  with_tool(() => {
+    command = "shortest --bars 2-5 --ink 7 --marker 1111100 --serials 1-24 --max-length 32"
+    expect run_command("{command} --spaces 2-26")
+      == rejected("too few patterns: the range needs 24, and no length up to 32 has over 23")
+    expect run_command("{command} --spaces 2-27") == printed("32 24\n")
+  })
+}
+
 // The library reads no more than 5,000 digits unless it's told to.
 test "a serial may have any number of digits, and loses its leading zeros" with scenarios {
   with_tool(() => {

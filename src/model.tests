@@ -4,7 +4,7 @@ import ./dots { Dot }
 import ./rules { Fault, Modulus, Rules, Widths }
 
 type Thinnest = Int where 1 <= it <= 3
-type Slack = Int where 0 <= it <= 4
+type Slack = Int where 0 <= it <= 6
 type Ink = Int where 0 <= it <= 12
 
 // Rules that are small enough for each of them to matter in a short row.
@@ -126,7 +126,8 @@ pub fn Model.patterns(self, length: Size) -> List<Text> {
 }
 
 // Random rules seldom allow any pattern, so these are chosen: markers that overlap themselves or
-// begin with a space, limits that leave no choice, and budgets that are tight, loose or too small.
+// begin with a space, limits that leave no choice or that only the longest rows reach, and budgets
+// that are tight, loose or too small.
 fn plain_models() -> List<Model> {
   var all = List<Model>()
   for marker in ["1", "0", "11", "101", "1110", "0011", "11011", "10101", "110011"] {
@@ -134,6 +135,7 @@ fn plain_models() -> List<Model> {
       ((1, 2), (1, 2)),
       ((1, 4), (1, 4)),
       ((2, 1), (1, 1)),
+      ((1, 6), (2, 5)),
       ((2, 0), (2, 2)),
       ((1, 0), (1, 0)),
     ] {
@@ -160,3 +162,17 @@ pub fn checksum_models() -> List<Model> {
 }
 
 pub fn models() -> List<Model> { plain_models() + checksum_models() }
+
+// The model's rules with no limit on spaces, and then with none on bars and ink either. Here "no
+// limit" is a huge number, or one that's only just too high for a row of this length to break.
+pub fn Model.without_limits(self, length: Size) -> List<Rules> {
+  var all = List<Rules>()
+  for limit in [length, 1 << 56] {
+    widest_space = limit - @marker.bytes.find_or_end('0')
+    rules = Rules { ..@rules(), spaces: Widths { min: @thinnest_space, max: widest_space } }
+    all.push(rules)
+    all.push(Rules { ..rules, bars: Widths { min: @thinnest_bar, max: limit }, ink: limit })
+  }
+
+  all
+}

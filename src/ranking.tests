@@ -15,3 +15,15 @@ test "the ranks are the positions in the model's list of patterns" {
     }
   }
 }
+
+fn largest_layer(rules: Rules, length: Size) -> Int? {
+  Ranking(Scanner(rules), length).layers.map(layer => layer.size).max()
+}
+
+test "with limits that no row can break, longer rows keep no more counts for each dot" {
+  for model in models() {
+    for at, rules in model.without_limits(60) {
+      expect largest_layer(model.without_limits(120)[at], 120) == largest_layer(rules, 60)
+    }
+  }
+}

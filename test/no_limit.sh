@@ -51,3 +51,9 @@ gives 0 "999999 reversed" decode $sheet --repair --either-way "$(row 5 2 2 3 2 4
 sheet="--spaces 2-1000000 --ink 8 --serials 0-9999"
 gives 0 "$(row 5 2646 3 2355)" encode $sheet 4711
 gives 0 4711 decode $sheet "$(row 5 2646 3 2355)"
+
+# Any limit that no row up to the maximum could break is as quick. After the marker's bar, a space
+# has room for 827 dots.
+rules="--spaces 2-827 --ink 12 --checksum 1000"
+gives 1 "$too_few 832 has over 459476" shortest $rules --serials 0-999999 --max-length 832
+gives 0 "832 459476" count $rules --up-to 832
