@@ -40,6 +40,9 @@
 18. Any other row is answered or rejected just as without `--either-way`. So it's only repaired as
     it stands, and is never turned around for that.
 19. Without `--either-way`, no row is read backward, and no time is spent on that.
+20. If no row up to the maximum length could break my limit on spaces, time and memory grow about in
+    step with the length, for a given ink and checksum. For `count`, that length is `--up-to`.
+21. A limit that a row can reach is kept exactly.
 
 ## Other rules
 - The paper around a row isn't part of the pattern, so a reader has to know the length. A pattern

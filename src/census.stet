@@ -5,10 +5,17 @@ import ./rules { Rules }
 import ./scanner { Scanner, State, blank, ways, ways_count_patterns }
 
 // How many rows of one length reach each state without breaking a rule.
-pub type Census { pub readonly scanner: Scanner, pub readonly length: Size, rows: Map<State, Nat> }
-  // Finishing these rows in every legal way gives the count at any length from here on.
+pub type Census {
+  pub readonly scanner: Scanner,
+  pub readonly length: Size,
+  pub readonly longest: Size,  // the last length that may be counted
+  rows: Map<State, Nat>,
+}
+  claim @length <= @longest
+
+  // Finishing these rows in every legal way gives the count at any length from here to the longest.
   claim every total: Size {
-    if total >= @length {
+    if @length <= total <= @longest {
       finished(@scanner.rules, @rows.entry_list(), total - @length)
         == pattern_count(@scanner.rules, total)
     }
@@ -21,8 +28,8 @@ spec fn finished(rules: Rules, rows: [MapEntry<State, Nat>], left: Int) -> Int {
 }
 
 // Starts at length 0.
-pub fn Census.new(scanner: Scanner) -> Census {
-  claim result.scanner == scanner and result.length == 0
+pub fn Census.new(scanner: Scanner, longest: Size) -> Census {
+  claim result.scanner == scanner and result.length == 0 and result.longest == longest
 
   prove every total: Size {
     ways(scanner.rules, blank, total) == pattern_count(scanner.rules, total)
@@ -32,27 +39,29 @@ pub fn Census.new(scanner: Scanner) -> Census {
 
   var rows = Map<State, Nat>()
   rows[blank] = Nat.from_u64(1)
-  Census { scanner, length: 0, rows }
+  Census { scanner, length: 0, longest, rows }
 }
 
 // Moves on to rows that are one dot longer.
 pub fn Census.lengthen(edit self) {
-  claim @scanner == old @scanner and @length == old @length + 1
+  proved require @length < @longest
+  claim @scanner == old @scanner and @length == old @length + 1 and @longest == old @longest
 
+  left = @longest - @length - 1
   var longer = Map<State, Nat>()
   for state, count in @rows {
     invariant every next, _ in longer { next.overlap < @scanner.rules.marker.size }
-    invariant every left: Size {
-      finished(@scanner.rules, longer.entry_list(), left)
-        == finished(@scanner.rules, @rows.entry_list()[..@rows.size - _rest.size()], left + 1)
+    invariant every more in 0..left + 1 {
+      finished(@scanner.rules, longer.entry_list(), more)
+        == finished(@scanner.rules, @rows.entry_list()[..@rows.size - _rest.size()], more + 1)
     }
 
-    add_rows(edit longer, @scanner.step(state, :light), count)
-    add_rows(edit longer, @scanner.step(state, :dark), count)
+    add_rows(edit longer, @scanner.step_within(state, :light, left), count)
+    add_rows(edit longer, @scanner.step_within(state, :dark, left), count)
   }
 
   @rows = longer
-  @length = Size.of(@length + 1) else panic("a row has at most 2^56 dots")
+  @length += 1
 }
 
 fn add_rows(edit rows: Map<State, Nat>, reached: State?, count: Nat) {
@@ -114,9 +123,9 @@ pub fn shortest(scanner: Scanner, needed: Nat, max_length: MaxLength) -> Census 
       and is_highest_count(scanner.rules, max_length, too_few.most.value())
   }
 
-  var census = Census(scanner), most = Nat.zero()
+  var census = Census(scanner, max_length), most = Nat.zero()
   loop {
-    invariant census.length <= max_length
+    invariant census.longest == max_length
     invariant every shorter in 0..census.length {
       pattern_count(scanner.rules, shorter) < needed.value()
         and pattern_count(scanner.rules, shorter) <= most.value()

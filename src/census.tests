@@ -2,7 +2,7 @@ import ./model { Model, models, row_of }
 import ./rules { Rules, Widths }
 
 fn count_at(rules: Rules, length: Int) -> Text {
-  var census = Census(Scanner(rules))
+  var census = Census(Scanner(rules), length)
   while census.length < length { census.lengthen() }
   census.count().decimal()
 }
@@ -86,7 +86,7 @@ test "a length is found even though shorter and longer ones have no patterns" {
 
 // A length's time and memory go by its number of states.
 fn most_states(rules: Rules, longest: Size) -> Int {
-  var census = Census(Scanner(rules)), most = 0
+  var census = Census(Scanner(rules), longest), most = 0
   while census.length < longest {
     census.lengthen()
     most = max(most, census.rows.size)

@@ -158,7 +158,7 @@ fn print_counts(scanner: Scanner, longest: Size) {
   claim if succeeds { io.printed() == count_lines(scanner.rules, longest) }
   claim if fails { io.with_stdout failed _ }
 
-  var census = Census(scanner)
+  var census = Census(scanner, longest)
   while census.length < longest {
     census.lengthen()
     print_count(census)

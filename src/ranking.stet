@@ -11,13 +11,15 @@ import ./legality {
 }
 import ./rules { Rules }
 import ./scanner {
-  Scanner, State, beginning_is_legal, blank, describes, ending_is_right, state_after, step_is_right,
-  ways, ways_are_endings, ways_count_patterns,
+  Scanner, State, beginning_is_legal, blank, describes, ending_is_right, simplified,
+  simplifying_early_is_safe, state_after, state_within, step_is_right, ways, ways_are_endings,
+  ways_count_patterns,
 }
 
 part proofs/ranking
 
 // For each state that a row can be in with some number of dots left, the legal ways to finish it.
+// The states are those that `Scanner.step_within` gives.
 type Layer = Map<State, Nat>
 
 pub type Ranking {
@@ -37,7 +39,7 @@ pub fn Ranking.new(scanner: Scanner, length: Size) -> Ranking {
     invariant layers.size == left + 1 and are_layers(scanner.rules, layers)
     invariant every state in reached[length - left] { layers[left].has(state) }
 
-    layers.push(layer_before(scanner, reached[length - left - 1], layers[left]))
+    layers.push(layer_before(scanner, reached[length - left - 1], layers[left], left))
   }
 
   Ranking { scanner, length, layers }
@@ -47,26 +49,29 @@ pub fn Ranking.new(scanner: Scanner, length: Size) -> Ranking {
 fn reachable_states(scanner: Scanner, length: Size) -> List<List<State>> {
   claim result.size == length + 1 and result[0] == [blank]
   claim every size in 0..length {
-    has_successors(scanner.rules, result[size], result[size + 1])
+    has_successors(scanner.rules, result[size], result[size + 1], length - size - 1)
   }
 
   claim every states in result { can_go_on(scanner.rules, states) }
   claim never panics
 
   var reached: List<List<State>> = [[blank]]
-  for size in 0..length { reached.push(next_states(scanner, reached[size])) }
+  for size in 0..length {
+    reached.push(next_states(scanner, reached[size], length - size - 1))
+  }
+
   reached
 }
 
-fn next_states(scanner: Scanner, states: [State]) -> List<State> {
+fn next_states(scanner: Scanner, states: [State], left: Size) -> List<State> {
   proved require can_go_on(scanner.rules, states)
-  claim has_successors(scanner.rules, states, result) and can_go_on(scanner.rules, result)
+  claim has_successors(scanner.rules, states, result, left) and can_go_on(scanner.rules, result)
   claim never panics
 
   var found = Set<State>()
   for state in states {
-    if scanner.step(state, :light) is some(next) { found.add(next) }
-    if scanner.step(state, :dark) is some(next) { found.add(next) }
+    if scanner.step_within(state, :light, left) is some(next) { found.add(next) }
+    if scanner.step_within(state, :dark, left) is some(next) { found.add(next) }
   }
 
   found.keys()
@@ -84,13 +89,11 @@ fn last_layer(scanner: Scanner, states: [State]) -> Layer {
   layer
 }
 
-fn layer_before(scanner: Scanner, states: [State], later: Layer) -> Layer {
+fn layer_before(scanner: Scanner, states: [State], later: Layer, left: Size) -> Layer {
   proved require can_go_on(scanner.rules, states)
-  proved require every state in states { leads_into(scanner.rules, state, later) }
-  claim every left: Size {
-    if has_right_counts(scanner.rules, later, left) {
-      has_right_counts(scanner.rules, result, left + 1)
-    }
+  proved require every state in states { leads_into(scanner.rules, state, later, left) }
+  claim if has_right_counts(scanner.rules, later, left) {
+    has_right_counts(scanner.rules, result, left + 1)
   }
 
   claim every state in states { result.has(state) }
@@ -99,8 +102,8 @@ fn layer_before(scanner: Scanner, states: [State], later: Layer) -> Layer {
 
   var layer = Layer()
   for state in states {
-    by_light = ways_from(later, scanner.step(state, :light))
-    layer[state] = by_light.add(ways_from(later, scanner.step(state, :dark)))
+    by_light = ways_from(later, scanner.step_within(state, :light, left))
+    layer[state] = by_light.add(ways_from(later, scanner.step_within(state, :dark, left)))
   }
 
   layer
@@ -115,12 +118,13 @@ fn ways_from(layer: Layer, reached: State?) -> Nat {
 // Returns the number of ways to finish from this state with a light dot and then `left` more.
 fn Ranking.ways_after_light(self, state: State, left: Size) -> Nat {
   proved require left < @length
-    and @layers[left + 1].has(state)
+    and @layers[left + 1].has(simplified(@scanner.rules, state, left + 1))
     and state.overlap < @scanner.rules.marker.size
   claim result.value() == ways(@scanner.rules, state_after(@scanner.rules, state, :light), left)
   claim never panics
 
-  ways_from(@layers[left], @scanner.step(state, :light))
+  proof simplifying_early_is_safe(@scanner.rules, state, :light, left)
+  ways_from(@layers[left], @scanner.step_within(state, :light, left))
 }
 
 // Returns the pattern with this rank, or none if there aren't that many.
@@ -139,7 +143,8 @@ pub fn Ranking.pattern(self, rank: Nat) -> List<Dot>? {
   var row = List<Dot>(), state = blank, to_skip = copy rank
   for left in reverse 0..@length {
     invariant row.size == @length - left and describes(@scanner.rules, row, state)
-    invariant @layers[left].has(state) and to_skip.value() < ways(@scanner.rules, state, left)
+    invariant @layers[left].has(simplified(@scanner.rules, state, left))
+    invariant to_skip.value() < ways(@scanner.rules, state, left)
     invariant patterns_before(@scanner.rules, row, @length) + to_skip.value() == rank.value()
 
     var dot = Dot.light
@@ -150,6 +155,7 @@ pub fn Ranking.pattern(self, rank: Nat) -> List<Dot>? {
 
     prove to_skip.value() < ways(@scanner.rules, state_after(@scanner.rules, state, dot), left)
     proof one_more_dot(@scanner.rules, row, state, dot, @length)
+    proof simplifying_early_is_safe(@scanner.rules, state, dot, left)
     row.push(dot)
     state = @scanner.step(state, dot) else panic("a dot that has patterns after it is legal")
   }
@@ -169,12 +175,14 @@ pub fn Ranking.rank(self, row: [Dot]) -> Nat {
   @scanner.check(row)
   var rank = Nat.zero(), state = blank
   for at, dot in row {
-    invariant describes(@scanner.rules, row[..at], state) and @layers[@length - at].has(state)
+    invariant describes(@scanner.rules, row[..at], state)
+    invariant @layers[@length - at].has(simplified(@scanner.rules, state, @length - at))
     invariant rank.value() == patterns_before(@scanner.rules, row[..at], @length)
 
     prove row[..at + 1] == row[..at] + [dot]
     proof one_more_dot(@scanner.rules, row[..at], state, dot, @length)
     proof beginning_is_legal(@scanner.rules, row, at + 1)
+    proof simplifying_early_is_safe(@scanner.rules, state, dot, @length - at - 1)
     if dot is :dark { rank = rank.add(@ways_after_light(state, @length - at - 1)) }
 
     state = @scanner.step(state, dot) else panic("the row has been checked")

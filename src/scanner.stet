@@ -11,7 +11,8 @@ import ./rules { Fault, Problem, Remainder, Rules }
 part proofs/scanner, proofs/faults
 
 // All that matters about the dots so far. Rows that reach the same state can be finished in the
-// same ways, which is what lets them be counted together.
+// same ways, which is what lets them be counted together. For counting, `Scanner.step_within` may
+// give a lower width or ink than the row's own.
 pub data State {
   marker_read: Size,    // how many of the leading marker's dots have been read
   overlap: Size,        // the overlap with the marker, leaving out the row's first dot
@@ -98,6 +99,31 @@ pub fn Scanner.step(self, state: State, dot: Dot) -> State? {
   claim never panics
 
   if @problem_with(state, dot) is none { @advance(state, dot) } else { none }
+}
+
+// Like `step`, for a row that will have at most `left` dots after this one. It forgets how near the
+// row is to any limit that those dots can't break, so rows that differ only in that are counted
+// together. Otherwise "no limit" would mean a state for each width, at each length.
+pub fn Scanner.step_within(self, state: State, dot: Dot, left: Size) -> State? {
+  proved require state.overlap < @rules.marker.size
+  claim result == state_within(@rules, state, dot, left)
+
+  // What's forgotten changes no count, so a limit that can be reached is still kept exactly.
+  claim every more in 0..left + 1 {
+    ways(@rules, result, more) == ways(@rules, state_after(@rules, state, dot), more)
+  } by {
+    if state_after(@rules, state, dot) is some(next) {
+      simplifying_keeps_ways(@rules, next, left, more)
+    }
+  }
+
+  claim never panics
+
+  var next = try @step(state, dot)
+  limits = @rules.widths(dot)
+  if next.width + left <= limits.max { next.width = min(next.width, limits.min) }
+  if next.ink + left <= @rules.ink { next.ink = 0 }
+  next
 }
 
 // Returns true if a row that ends in this state is legal.

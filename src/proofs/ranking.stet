@@ -6,15 +6,15 @@ spec fn has_right_counts(rules: Rules, layer: Layer, left: Int) -> Bool {
 }
 
 // Whichever dot comes after this state, the later layer has a count for it.
-spec fn leads_into(rules: Rules, state: State, later: Layer) -> Bool {
-  (if state_after(rules, state, :light) is some(next) { later.has(next) })
-    and (if state_after(rules, state, :dark) is some(next) { later.has(next) })
+spec fn leads_into(rules: Rules, state: State, later: Layer, left: Int) -> Bool {
+  (if state_within(rules, state, :light, left) is some(next) { later.has(next) })
+    and (if state_within(rules, state, :dark, left) is some(next) { later.has(next) })
 }
 
 spec fn are_layers(rules: Rules, layers: [Layer]) -> Bool {
   (every left, layer in layers { has_right_counts(rules, layer, left) })
     and every left in 1..layers.size {
-      every state, _ in layers[left] { leads_into(rules, state, layers[left - 1]) }
+      every state, _ in layers[left] { leads_into(rules, state, layers[left - 1], left - 1) }
     }
 }
 
@@ -23,10 +23,10 @@ spec fn can_go_on(rules: Rules, states: [State]) -> Bool {
   every state in states { state.overlap < rules.marker.size }
 }
 
-spec fn has_successors(rules: Rules, states: [State], later: [State]) -> Bool {
+spec fn has_successors(rules: Rules, states: [State], later: [State], left: Int) -> Bool {
   every state in states {
-    (if state_after(rules, state, :light) is some(next) { later.has(next) })
-      and (if state_after(rules, state, :dark) is some(next) { later.has(next) })
+    (if state_within(rules, state, :light, left) is some(next) { later.has(next) })
+      and (if state_within(rules, state, :dark, left) is some(next) { later.has(next) })
   }
 }
 

@@ -56,6 +56,24 @@ pub spec fn state_after(rules: Rules, state: State, dot: Dot) -> State? {
   }
 }
 
+// The state without what `Scanner.step_within` forgets when this many dots are left.
+pub spec fn simplified(rules: Rules, state: State, left: Int) -> State {
+  limits = limits_on(rules, state.dot)
+  State {
+    ..state,
+    width: if state.width + left <= limits.max {
+      min(state.width, limits.min)
+    } else {
+      state.width
+    },
+    ink: if state.ink + left <= rules.ink { 0 } else { state.ink },
+  }
+}
+
+pub spec fn state_within(rules: Rules, state: State, dot: Dot, left: Int) -> State? {
+  simplified(rules, try state_after(rules, state, dot), left)
+}
+
 pub spec fn is_final(rules: Rules, state: State) -> Bool {
   state.marker_read >= rules.marker.size
     and state.width >= limits_on(rules, state.dot).min
@@ -155,6 +173,39 @@ pub spec fn ways(rules: Rules, reached: State?, left: Int) -> Int {
 
   ways(rules, state_after(rules, state, :light), left - 1)
     + ways(rules, state_after(rules, state, :dark), left - 1)
+}
+
+// What's forgotten now would have been forgotten after the next dot anyway.
+pub proof fn simplifying_early_is_safe(rules: Rules, state: State, dot: Dot, left: Int) {
+  require left >= 0
+  claim state_within(rules, simplified(rules, state, left + 1), dot, left)
+    == state_within(rules, state, dot, left)
+}
+
+proof fn simplifying_keeps_ways(rules: Rules, state: State, left: Int, more: Int) {
+  require 0 <= more <= left
+  claim ways(rules, simplified(rules, state, left), more) == ways(rules, state, more)
+  decreases more
+
+  if more == 0 { return }
+  simpler = simplified(rules, state, left)
+  simplifying_early_is_safe(rules, state, :light, left - 1)
+  simplifying_early_is_safe(rules, state, :dark, left - 1)
+  if state_after(rules, state, :light) is some(next) {
+    simplifying_keeps_ways(rules, next, left - 1, more - 1)
+  }
+
+  if state_after(rules, state, :dark) is some(next) {
+    simplifying_keeps_ways(rules, next, left - 1, more - 1)
+  }
+
+  if state_after(rules, simpler, :light) is some(next) {
+    simplifying_keeps_ways(rules, next, left - 1, more - 1)
+  }
+
+  if state_after(rules, simpler, :dark) is some(next) {
+    simplifying_keeps_ways(rules, next, left - 1, more - 1)
+  }
 }
 
 proof fn broken_row_has_no_endings(rules: Rules, row: [Dot], left: Int) {
