@@ -57,3 +57,8 @@ gives 0 4711 decode $sheet "$(row 5 2646 3 2355)"
 rules="--spaces 2-827 --ink 12 --checksum 1000"
 gives 1 "$too_few 832 has over 459476" shortest $rules --serials 0-999999 --max-length 832
 gives 0 "832 459476" count $rules --up-to 832
+
+# Time grows about in step with the length, so a row of 150,008 dots is quick too. These rows are
+# too long to be operands.
+sheet="--spaces 2-1000000 --ink 7 --checksum 4 --serials 0-49999 --max-length 1000000"
+row 5 150001 1 1 | gives 0 "0 repaired dot 150008" decode $sheet --repair
