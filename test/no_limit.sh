@@ -58,7 +58,17 @@ rules="--spaces 2-827 --ink 12 --checksum 1000"
 gives 1 "$too_few 832 has over 459476" shortest $rules --serials 0-999999 --max-length 832
 gives 0 "832 459476" count $rules --up-to 832
 
-# Time grows about in step with the length, so a row of 150,008 dots is quick too. These rows are
-# too long to be operands.
-sheet="--spaces 2-1000000 --ink 7 --checksum 4 --serials 0-49999 --max-length 1000000"
+# Time grows about in step with the length, so every command is quick with 150,008 dots too. These
+# rows are too long to be operands.
+rules="--spaces 2-1000000 --ink 7 --checksum 4"
+sheet="$rules --serials 0-49999 --max-length 1000000"
+gives 0 "150008 50000" count $rules --up-to 150008
+gives 0 "150008 50000" shortest $sheet
+gives 0 "$(row 5 150001 2)" encode $sheet 0
+row 5 150001 2 | gives 0 legal check $rules
+row 5 150001 2 | gives 0 0 decode $sheet
+row 2 150001 5 | gives 0 "0 reversed" decode $sheet --either-way
 row 5 150001 1 1 | gives 0 "0 repaired dot 150008" decode $sheet --repair
+row 5 100000 1 50000 2 | gives 0 "0 repaired dot 100006" decode $sheet --repair --either-way
+row 5 150003 | gives 1 "stripes: line 1: dots 1-150008: the checksum is 1, and should be 0" \
+  decode $sheet --repair --either-way
