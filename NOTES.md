@@ -41,7 +41,9 @@
     it stands, and is never turned around for that.
 19. Without `--either-way`, no row is read backward, and no time is spent on that.
 20. If no row up to the maximum length could break my limit on spaces, time and memory grow about in
-    step with the length, for a given ink and checksum. For `count`, that length is `--up-to`.
+    step with the length, for a given ink and checksum. For `count`, that length is `--up-to`. The
+    exception is trying each dot of a row, for `--repair` or `--either-way`, if a bar may be one dot
+    wide or the row has far more bars than the ink allows.
 21. A limit that a row can reach is kept exactly.
 
 ## Other rules

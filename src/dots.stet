@@ -2,6 +2,10 @@
 
 pub type Dot = light | dark
 
+pub fn Dot.opposite(self) -> Dot {
+  if self is :dark { :light } else { :dark }
+}
+
 // The character at this index of the text isn't 0 or 1.
 pub data NotADot { at: Size }
 
@@ -52,7 +56,7 @@ pub fn flip(row: [Dot], at: Size) -> List<Dot> {
   claim result == flipped(row, at)
 
   var changed = copy row
-  changed[at] = if row[at] is :dark { :light } else { :dark }
+  changed[at] = row[at].opposite()
   changed
 }
 

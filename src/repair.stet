@@ -2,7 +2,7 @@
 import big { Nat }
 import ./codebook { Codebook }
 import ./dots { Dot, flip, flipped }
-import ./legality { dark_weight, is_legal, weight_at }
+import ./legality { dark_weight, is_legal, is_run, weight_at }
 import ./rules { Modulus, Rules }
 
 part proofs/repair
@@ -21,6 +21,23 @@ pub spec fn alone_mends(book: Codebook, row: [Dot], at: Int) -> Bool {
   mends(book, row, at) and every other in 0..row.size {
     if mends(book, row, other) { other == at }
   }
+}
+
+// Returns the serial whose pattern is the row with this dot flipped, if there is one.
+fn serial_after_flip(book: Codebook, row: [Dot], at: Size) -> Nat? {
+  proved require at < row.size
+  claim (result is not none) == mends(book, row, at)
+  claim if result is some(serial) { serial.value() == book.serial_of(flipped(row, at)) }
+  claim never panics
+
+  // A flip inside a bar or space leaves a lone dot. If that's too thin, the row needn't be read,
+  // so a long space isn't read again for each of its dots.
+  if 0 < at < row.size - 1 and row[at - 1] == row[at] and row[at + 1] == row[at] {
+    prove is_run(flipped(row, at), at, at + 1)
+    if book.ranking.scanner.rules.widths(row[at].opposite()).min > 1 { return none }
+  }
+
+  book.decode(flip(row, at)) catch _ { return none }
 }
 
 // Returns none unless exactly one serial's pattern differs from the row in exactly one dot.
@@ -43,7 +60,7 @@ pub fn find_repair(book: Codebook, row: [Dot]) -> Repair? {
       repair.at < at and repair.serial.value() == book.serial_of(flipped(row, repair.at))
     }
 
-    serial = book.decode(flip(row, at)) catch _ { continue }
+    serial = serial_after_flip(book, row, at) else continue
     if found is not none { return none }
     found = Repair { serial, at }
   }
@@ -57,8 +74,7 @@ pub fn is_one_dot_off(book: Codebook, row: [Dot]) -> Bool {
   claim never panics
 
   for at in 0..row.size {
-    _ = book.decode(flip(row, at)) catch _ { continue }
-    return true
+    if serial_after_flip(book, row, at) is not none { return true }
   }
 
   false
