@@ -523,3 +523,21 @@ test "only decode takes --either-way, and without it a backward row is rejected"
     }
   })
 }
+
+test "help is printed with exit code 0" with scenarios {
+  with_tool(() => {
+    help = """
+      usage: stripes count [options]
+      count the legal patterns at each length
+        --bars MIN-MAX    how many dark dots wide a bar may be (required)
+        --spaces MIN-MAX  how many light dots wide a space may be (required)
+        --ink N           the most dark dots in a pattern, including the marker's (at least 0) (required)
+        --marker DOTS     the dots that begin every pattern, and appear nowhere else in it (required)
+        --checksum M      catch a misread dot with a checksum modulo M (2 to 1000)
+        --up-to N         the longest length to count, in dots (at least 0) (required)
+        -h, --help
+      """
+    expect run_command("count --help") == printed("{help}\n")
+    expect run_command("help count") == printed("{help}\n")
+  })
+}

@@ -54,3 +54,9 @@ on_full_disk shortest --serials 0-9
 on_full_disk count --up-to 1
 on_full_disk count --up-to 1000000000000
 on_closed_pipe count --up-to 1000000000000
+
+for command in "" check count shortest encode decode; do
+  on_full_disk $command --help
+  on_full_disk $command -h
+  on_full_disk help $command
+done
