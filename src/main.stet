@@ -204,9 +204,7 @@ fn codebook_for(scanner: Scanner, serials: Serials, max_length: MaxLength) -> Co
 }
 
 fn run(options: Options) {
-  // Lost output is never passed over. All of it goes through with_stdout, which only returns if
-  // none was lost.
-  claim never uses Console except [io.with_stdout]
+  // Lost output is never passed over.
   claim fails io.Error(_) or Stdout.write never called or last io.with_stdout returned _
 
   // Only the command that was asked for is run, and it gets the user's own options.
@@ -277,6 +275,11 @@ fn report(exit_code: u8, message: Str) -> u8 {
 }
 
 fn main() -> u8 {
+  // Lost output gives exit code 2. All output goes through with_stdout, which only returns if none
+  // was lost.
+  claim never uses Console except [io.with_stdout]
+  claim result == 2 or Stdout.write never called or last io.with_stdout returned _
+
   options = cli.read<Options>("stripes") catch e { return cli.report(e) }
   run(options) catch e {
     return match e {
