@@ -270,6 +270,17 @@ fn run(options: Options) {
   }
 }
 
+// This doesn't use `cli.read`, which prints the help itself and exits with 101 if that's lost.
+fn run_command_line() {
+  args = Env.args()
+  options = cli.parse<Options>("stripes", args.map(arg => arg[..])) catch e {
+    if e.reason is not :help { fail e }
+    return io.with_stdout(add => for line in e.help { add("{line}\n") })
+  }
+
+  run(options)
+}
+
 fn report(exit_code: u8, message: Str) -> u8 {
   io.report(exit_code, "stripes: {system.unquoted_line(message)}")
 }
@@ -280,11 +291,11 @@ fn main() -> u8 {
   claim never uses Console except [io.with_stdout]
   claim result == 2 or Stdout.write never called or last io.with_stdout returned _
 
-  options = cli.read<Options>("stripes") catch e { return cli.report(e) }
-  run(options) catch e {
+  run_command_line() catch e {
     return match e {
       Failure(:rejected(message)) => report(1, message)
       Failure(:bad_option(message)) => report(2, message)
+      cli.Error(mistake) => report(2, "{mistake} (see --help)")
       io.Error(reason) => report(2, "{reason}")
     }
   }
