@@ -59,6 +59,19 @@ Whatever scans a sheet should read each row from left to right, and leave out th
 - **A row's last bar and the paper after it may look like the marker.** Of those patterns, 573 end
   in `11111`.
 
+### Leaving room for more serials
+
+**Choose a range with room to grow before you print any sheets.** A range's end can safely grow only
+until the range holds the count that `shortest` prints. Its start has to stay. With `--spaces 2-4
+--ink 28 --checksum 97` and the bars and marker above, `shortest` prints `44 10752` for 0-9999, so
+that range can grow up to 0-10751 and keep every pattern.
+
+**Past that, old sheets read as other serials, and the checksum doesn't catch it.** For 0-14999 the
+length goes from 44 to 45, so a scanner reads one dot of paper after an old sheet, and a light dot
+adds nothing to the checksum. Sheet 4711 is then `111110001110011001110011001110011000110011000`,
+and gives `7020`. Of the 10,000 old sheets, 3,716 give another serial. A row can't tell which range
+printed it.
+
 ## Catching and repairing a misread dot
 
 Every command takes `--checksum M`, for an M from 2 to 1000. From the row's first dot, the dots
@@ -236,6 +249,8 @@ range, or has two or more misread dots. Without a checksum, one misread dot can 
   those has. The counts that `encode` and `decode` keep aren't built for a range that's refused.
 - **The maximum changes no pattern.** For a range that fits, the rules and the range alone settle
   the length and each serial's pattern.
+- **A range can grow up to its count.** If only its end is raised, and it holds no more serials than
+  its length has patterns, the length and the old serials' patterns stay as they were.
 - **The right fault is reported.** It's a real fault, and the one that NOTES.md puts first, even if
   two show at one dot or the length is wrong too. The message names its dots, counted from 1.
 - **Options mean what they say.** Widths, a range and a marker are read as they were written. Only

@@ -237,3 +237,17 @@ pub proof fn rules_and_range_settle_patterns(book: Codebook, other: Codebook, se
     ranks_are_distinct(book.ranking.scanner.rules, row, other_row)
   }
 }
+
+// A range's end can grow for as long as its length has room, and no pattern changes.
+pub proof fn growing_within_count_keeps_patterns(book: Codebook, grown: Codebook, serial: Nat) {
+  require book.ranking.scanner.rules == grown.ranking.scanner.rules
+  require book.serials.first == grown.serials.first
+  require book.serials.last.value() <= grown.serials.last.value()
+  require has_room(book.ranking.scanner.rules, book.ranking.length, grown.serials)
+  claim grown.ranking.length == book.ranking.length
+  claim if book.has_serial(serial.value()) { grown.encode(serial) == book.encode(serial) }
+
+  if book.encode(serial) is some(row) and grown.encode(serial) is some(grown_row) {
+    ranks_are_distinct(book.ranking.scanner.rules, row, grown_row)
+  }
+}

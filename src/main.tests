@@ -318,6 +318,22 @@ test "with a checksum, serials take just the patterns whose checksum is 0" with 
   })
 }
 
+test "a range keeps its sheets only while it grows within the count that shortest prints"
+    with scenarios {
+  with_tool(() => {
+    options = "{sheet_rules} --checksum 97"
+    sheet = "11111000111001100111001100111001100011001100"
+    last = "11111001111001111001111001111001100001100111"
+    expect run_command("decode {options} --serials 0-10751", input: "{sheet}\n{last}\n")
+      == printed("4711\n10751\n")
+    expect run_command("decode {options} --serials 0-10752 {sheet}")
+      == rejected("operand 1: dot 45: the row ends too soon, since the length is 45")
+
+    // The scanner now reads a dot of paper too, and the checksum can't tell.
+    expect run_command("decode {options} --serials 0-14999 {sheet}0") == printed("7020\n")
+  })
+}
+
 test "a wrong checksum is the last fault to be reported" with scenarios {
   with_tool(() => {
     options = "{sheet_rules} --checksum 7"
