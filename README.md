@@ -98,10 +98,18 @@ without `--repair`.
 **A row with two or more misread dots may still decode, or be repaired, to another serial.**
 `--repair` adds to that risk, so where a wrong serial costs more than a rescan, leave it off.
 
+**Leave it off too if the scanner may lose or double a dot.** With `$sheet`,
+`11111000011000110000110000111001100001110000` is serial 1 with dot 12 lost, and `--repair` gives
+`1590 repaired dot 12`. Of the rows with one dot lost or doubled, read to 44 dots, 3.4% are repaired
+to another serial. Without `--repair`, none gives one.
+
 ### Choosing M
 
-- **To catch one misread dot,** 2 is enough, and costs least. A larger M catches more of the rows
-  that have several.
+- **To catch one misread dot,** any M will do, and 2 costs least. A larger M catches more of the
+  rows that have several.
+- **To catch a bar that's one dot out of place, don't take 2.** With `$sheet` but an M of 2, 38% of
+  such rows give another serial, against 39% with no checksum (and `--ink 20`). None does with 7, 31
+  or 97.
 - **To repair every single dot,** take an M that's just over twice the length. The length depends on
   M, so run `shortest`, and raise M until it's over twice the length that's printed. With a smaller
   M, some rows may be one dot from several serials, and are then rejected. At 500 dots or more, no M

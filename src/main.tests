@@ -426,6 +426,17 @@ test "a row that can't be repaired is rejected just as without --repair" with sc
   })
 }
 
+// This is README.md's example, which is serial 1 with dot 12 lost and a dot of paper at its end.
+test "a row that lost a dot is rejected, but --repair may give it another serial" with scenarios {
+  with_tool(() => {
+    command = "decode {sheet_rules} --checksum 97 --serials 0-9999"
+    row = "11111000011000110000110000111001100001110000\n"
+    expect run_command(command, input: row)
+      == rejected("line 1: dots 1-44: the checksum is 85, and should be 0")
+    expect run_command("{command} --repair", input: row) == printed("1590 repaired dot 12\n")
+  })
+}
+
 test "only decode takes --repair, and only with a checksum" with scenarios {
   with_tool(() => {
     needs_checksum = refused("--repair needs --checksum (see --help)")
