@@ -1,13 +1,7 @@
 # Notes
 
 ## Open questions about the spec
-- **With a checksum, should a row be answered as reversed if it's also one dot from another serial's
-  pattern?** The ticket for `--either-way` would have it so, but that breaks rules 14 and 15, which
-  it doesn't name. So they're kept, and such a row is treated as without `--either-way`. With
-  `--bars 2-5 --spaces 2-4 --ink 28 --marker 1111100 --checksum 101 --serials 0-9999`, the row
-  `11111000011001100110001100011000011000011111` is both 34 backward and 679 with dot 20 misread.
-  It's rejected, or with `--repair` gives `679 repaired dot 20`, even if the sheet was really 34.
-  README.md says how many sheets that affects.
+None.
 
 ## Rules that must always hold
 1. Every serial number in my range gets a pattern, and that pattern decodes to the same number.
@@ -53,6 +47,8 @@
   ever answered as reversed.
 - A legal pattern that the range doesn't use is answered as reversed if it's a serial's pattern
   backward. Being one dot from an unused pattern doesn't stand in the way of that answer.
+- With a checksum, a backward row that's also one dot from another serial's pattern is rejected, or
+  with `--repair` may be credited to that other serial, even if the sheet was really upside down.
 - The marker obeys the limits, and counts toward the length and the ink. Its last bar or space runs
   on into the dots after it.
 - The ink budget is a total for the row, and not a share of it or a limit on a sliding window.
@@ -64,9 +60,10 @@
 - An option that's given twice takes its last value, so two `--serials` aren't joined.
 - A marker is refused unless it's legal so far. Its last bar or space may be too thin by itself,
   since the dots after it can widen it, and its checksum needn't be 0.
+- Help is output like any other, so if it can't be written, that's reported and the exit code is 2.
 - A serial is decimal digits only, and may have leading zeros. It's printed without them.
 - A line may end in LF or CR LF. Blank lines and surrounding spaces are rejected, and not skipped. A
-  byte-order mark is skipped at the very start of the input.
+  byte-order mark is skipped at the very start of the input. A last line with no line ending is taken.
 - One fault is reported for a row. A character that isn't a dot comes first. Otherwise it's the
   first that shows when reading from the left. A thin bar or space shows at the dot after it, or
   where the row ends.
