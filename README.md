@@ -188,16 +188,17 @@ where it would otherwise be rejected.
 
 A million seven-digit serials convert in about a second. What costs more is long patterns:
 - The counts that `encode` and `decode` keep grow as the length times the ink times the widths. With
-  the widths above, 128-bit serials take about 15 MB, and 1,024-bit ones over 1 GB. With widths of
-  8-40, 128-bit ones take 900 MB.
-- Little ink and wide spaces make even a small range long. With `--ink 8 --spaces 2-10000` in the
-  rules above, 0-9999 needs 5,009 dots and 5 GB. `shortest` needs little memory, so ask it first.
+  the widths above, 128-bit serials take about 10 MB with `--ink 150`, and 1,024-bit ones 900 MB
+  with `--ink 950`. With widths of 8-40 and `--ink 250`, 128-bit ones take 600 MB. `shortest` needs
+  little memory, so ask it first.
+- A limit that no row up to the maximum length could break costs nothing. So for no limit, give a
+  huge number, as in `--spaces 2-1000000`. For `count`, the maximum is `--up-to`.
 - Refusing a range takes about as long as `count --up-to N` for a maximum length of N, or less, and
-  about as little memory, in `encode` and `decode` too. With those same rules, 0-999999 takes about
-  6 seconds and under 15 MB to refuse. With `--ink 7 --spaces 2-1000000` it takes 2 or 3 seconds.
-- That time can grow with the square of N, or faster, so give the real width of the head. The last
-  refusal takes 9 seconds with `--max-length 20000` and 36 with 40000, so a million would take
-  hours. Rules that leave little choice stay quick: `--bars 2 --spaces 2-3 --marker 11000` with an
+  about as little memory, in `encode` and `decode` too.
+- A wide limit that a row can break is costly, since each width is counted apart. That time can grow
+  with the square of N, or faster, so give the real width of the head. With `--ink 8 --spaces
+  2-10000` in the rules above, 0-999999 is refused in 0.01 seconds, but takes 11 with `--max-length
+  20000`. Rules that leave little choice stay quick: `--bars 2 --spaces 2-3 --marker 11000` with an
   `--ink` of a billion refuses 0-9 in under 0.1 seconds, even at a million dots.
 
 A checksum multiplies the time and the memory for the counts by up to about M, or more where it
@@ -207,14 +208,29 @@ notice, but long ones do, and `shortest` is still the cheap one to ask first. Wi
 | Serials  | `--ink` | M    | Dots | `shortest`    | Starting `encode` or `decode` |
 |----------|--------:|-----:|-----:|---------------|-------------------------------|
 | 0-9999   |      28 |   97 |   44 | 0.01 s, 15 MB | 0.02 s, 15 MB                 |
-| 0-9999   |      40 | 1000 |   56 | 0.02 s, 15 MB | 0.06 s, 40 MB                 |
+| 0-9999   |      40 | 1000 |   56 | 0.02 s, 15 MB | 0.02 s, 15 MB                 |
 | 128 bits |     150 |    2 |  242 | 0.02 s, 15 MB | 0.02 s, 15 MB                 |
-| 128 bits |     150 |   97 |  252 | 1 s, 20 MB    | 3 s, 1.5 GB                   |
-| 128 bits |     150 |  601 |  257 | 9 s, 100 MB   | 30 s, 8 GB                    |
+| 128 bits |     150 |   97 |  252 | 1 s, 20 MB    | 3 s, 1.2 GB                   |
+| 128 bits |     150 |  601 |  257 | 10 s, 100 MB  | 25 s, 6 GB                    |
 
-`--repair` needs no more memory. It tries each dot of a row that doesn't decode, so its time grows
-with the square of the length. Repairing 10,000 rows of 44 dots takes about 0.1 seconds, and a
-million rows of 56 dots take about 10.
+Little ink and wide spaces make even a small range long. With no limit on spaces, time and memory
+grow about in step with the length, for a given ink and checksum. These have `--spaces 2-1000000`:
+
+| Serials   | `--ink` | M    | Dots                    | `shortest` | Starting `encode` or `decode` |
+|-----------|--------:|-----:|-------------------------|-----------:|-------------------------------|
+| 0-9999    |       8 | none | 5,009                   |     0.01 s | 0.01 s, 15 MB                 |
+| 0-999999  |       7 | none | refused up to a million |      0.2 s | 0.2 s, 15 MB                  |
+| 0-99999   |       9 |   97 | 4,415                   |      0.2 s | 1.2 s, 630 MB                 |
+| 0-999999  |       9 |   97 | refused up to 10,000    |      0.5 s | 0.5 s, 15 MB                  |
+| 0-999999  |      12 |   97 | 541                     |      0.1 s | 0.6 s, 280 MB                 |
+| 0-399999  |      12 | 1000 | 796                     |        1 s | 5 s, 1.9 GB                   |
+| 0-999999  |      12 | 1000 | refused up to 832       |        1 s | 1 s, 15 MB                    |
+
+`--repair` needs no more memory. It reads a row that doesn't decode again for each dot that might
+mend it. Repairing 10,000 rows of 44 dots takes about 0.1 seconds, and a million rows of 56 dots
+take about 10. If bars are at least 2 dots wide, it passes over the inside of each space, so a
+sparse row of 150,000 dots takes under a second. Otherwise its time grows with the square of the
+length, to about half a second for one row of 10,000 dots.
 
 `--either-way` needs no more memory either. A million backward rows take a little over a second.
 With a checksum it tries each dot of a backward pattern, as `--repair` does, so a million of 60 dots
@@ -268,7 +284,8 @@ range, or has two or more misread dots. Without a checksum, one misread dot can 
 - **No row or serial causes a crash or an endless loop,** and nor does working out the counts for
   `encode` and `decode`.
 - **Lost output isn't passed over.** A command only succeeds or rejects an input once the library
-  has confirmed that all it printed was written.
+  has confirmed that all it printed was written. That goes for help too. If output was lost, the
+  exit code that the program chooses is 2.
 
 The proofs suppose that memory lasts, including the stack for converting huge numbers. They say
 nothing about time.
@@ -278,12 +295,14 @@ These are only tested:
   `--checksum`, `--repair`, `--either-way` and `--max-length`, with its default
 - that `decode` tries repairs when it's given `--repair`, and how it refuses that without a checksum
 - that `decode` tries rows backward when it's given `--either-way`, and the table of its limits
+- that with no limit on spaces, the time and the number of counts grow in step with the length
 - that a range that doesn't fit is refused promptly, with nothing read or printed
 - that the command runs at all, and is handed its operands
 - splitting the input into lines, printing their answers in order, and stopping at a rejected one
 - stopping soon after output is lost
 - the rest of each message, including the words for the rule that was broken, the checksum that it
-  gives and the numbers in "too few patterns", and the exit codes
+  gives and the numbers in "too few patterns", and the other exit codes
+- the text of the help
 
 The tests also compare the program with a separate model that tries every short row, for its
 verdict, its fault, its serial and its repair. That sheets printed without a checksum keep their
