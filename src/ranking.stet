@@ -123,7 +123,6 @@ fn Ranking.ways_after_light(self, state: State, left: Size) -> Nat {
   claim result.value() == ways(@scanner.rules, state_after(@scanner.rules, state, :light), left)
   claim never panics
 
-  proof simplifying_early_is_safe(@scanner.rules, state, :light, left)
   ways_from(@layers[left], @scanner.step_within(state, :light, left))
 }
 
@@ -175,11 +174,11 @@ pub fn Ranking.rank(self, row: [Dot]) -> Nat {
   @scanner.check(row)
   var rank = Nat.zero(), state = blank
   for at, dot in row {
+    // The state is the row's own, and the layer has its simplified form.
     invariant describes(@scanner.rules, row[..at], state)
     invariant @layers[@length - at].has(simplified(@scanner.rules, state, @length - at))
     invariant rank.value() == patterns_before(@scanner.rules, row[..at], @length)
 
-    prove row[..at + 1] == row[..at] + [dot]
     proof one_more_dot(@scanner.rules, row[..at], state, dot, @length)
     proof beginning_is_legal(@scanner.rules, row, at + 1)
     proof simplifying_early_is_safe(@scanner.rules, state, dot, @length - at - 1)

@@ -189,6 +189,8 @@ proof fn simplifying_keeps_ways(rules: Rules, state: State, left: Int, more: Int
 
   if more == 0 { return }
   simpler = simplified(rules, state, left)
+
+  // After either dot, both states simplify to the same one, which has as many ways as each.
   simplifying_early_is_safe(rules, state, :light, left - 1)
   simplifying_early_is_safe(rules, state, :dark, left - 1)
   if state_after(rules, state, :light) is some(next) {
