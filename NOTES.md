@@ -63,7 +63,8 @@ None.
 - Help is output like any other, so if it can't be written, that's reported and the exit code is 2.
 - A serial is decimal digits only, and may have leading zeros. It's printed without them.
 - A line may end in LF or CR LF. Blank lines and surrounding spaces are rejected, and not skipped. A
-  byte-order mark is skipped at the very start of the input. A last line with no line ending is taken.
+  byte-order mark is skipped at the very start of the input. A last line with no line ending is
+  taken.
 - One fault is reported for a row. A character that isn't a dot comes first. Otherwise it's the
   first that shows when reading from the left. A thin bar or space shows at the dot after it, or
   where the row ends.
