@@ -43,6 +43,14 @@ test "check rejects an illegal row with the position at fault" with scenarios {
   })
 }
 
+test "a row may end in the marker's bar, but may not go on to finish the marker" with scenarios {
+  with_tool(() => {
+    command = "check --bars 2-5 --spaces 2-4 --ink 20 --marker 1111100"
+    expect run_command(command, input: "111110011111\n11111001100111110011\n")
+      == rejected("line 2: dots 12-18: the start marker appears again", stdout: "legal\n")
+  })
+}
+
 test "without operands, lines are read until one is rejected" with scenarios {
   with_tool(() => {
     expect stripes("check") == printed("")
@@ -84,6 +92,9 @@ test "a marker that can't begin a pattern is refused" with scenarios {
 
     expect run_command("check --bars 1 --spaces 1 --ink 5 --marker 100")
       == refused("--marker: dots 2-3: the space is wider than 1 dot")
+
+    expect run_command("count --bars 2-5 --spaces 2-4 --ink 4 --marker 1111100 --up-to 10")
+      == refused("--marker: dot 5: the ink budget of 4 dots is exceeded")
 
     // Its last bar is too thin by itself, but the next dot can widen it.
     expect run_command("{command} 1101 11011") == printed("legal\n")
@@ -173,6 +184,36 @@ test "a limit on spaces that a row can just reach is kept" with scenarios {
     expect run_command("{command} --spaces 2-26")
       == rejected("too few patterns: the range needs 24, and no length up to 32 has over 23")
     expect run_command("{command} --spaces 2-27") == printed("32 24\n")
+  })
+}
+
+test "a range that starts above 0 still begins with the first pattern" with scenarios {
+  with_tool(() => {
+    options = "--bars 2-5 --spaces 2-4 --ink 20 --marker 1111100 --serials 1000-9999"
+    first = "11111000011000011000011000011000"
+    middle = "11111000110011001100011001110000"
+    last = "11111001110000111100001100111100"
+    expect run_command("encode {options} 1000 004711 999 1001", input: "9999\n") == rejected(
+      "operand 3: expected a serial number from 1000 to 9999",
+      stdout: "{first}\n{middle}\n",
+    )
+    expect run_command("decode {options}", input: "\u{feff}{first}\r\n{middle}\n{last}")
+      == printed("1000\n4711\n9999\n")
+  })
+}
+
+test "serials beyond 64 bits keep their patterns" with scenarios {
+  with_tool(() => {
+    (low, high) = ("18446744073709551616", "340282366920938463463374607431768211455")
+    low_row = "11111000011000011000011000011000011000011000011000011000011000011000011000011000"
+      + "01100001100001100001100001100001100001100011100011000011000110001100011001111000"
+      + "11110011000110000110011100111000110011100111100001110011110011001100011000110011"
+    high_row = "11111001110011001100001111000111001110001110000111100001110000110011100001110011"
+      + "10011000111001100111000011100110011001100011110001100011001100011110000111000011"
+      + "11001100001100001100111100011000111100011110001100110000111000011100110001110011"
+    options = "--bars 2-5 --spaces 2-4 --ink 150 --marker 1111100 --serials 0-{high}"
+    expect run_command("encode {options}", input: "{low}\n{high}\n")
+      == printed("{low_row}\n{high_row}\n")
   })
 }
 
@@ -486,6 +527,21 @@ test "a row that decodes as it stands isn't read backward" with scenarios {
   })
 }
 
+test "an unused pattern is rejected, unless --either-way finds a serial's pattern backward"
+    with scenarios {
+  with_tool(() => {
+    unused = "11111001110011100001110011110000\n"
+    expect run_command("decode {readme_options} {each("", "--either-way")}", input: unused)
+      == rejected("line 1: dot 28: the pattern is legal, but lies beyond serial 9999")
+
+    unused_and_backward = "11111001110011100001111000011111\n"
+    expect run_command("decode {readme_options}", input: unused_and_backward)
+      == rejected("line 1: dot 23: the pattern is legal, but lies beyond serial 9999")
+    expect run_command("decode {readme_options} --either-way", input: unused_and_backward)
+      == printed("2093 reversed\n")
+  })
+}
+
 test "--either-way changes no message for a row that isn't a backward pattern" with scenarios {
   with_tool(() => {
     for case in Undecodable.all {
@@ -531,6 +587,12 @@ test "with a checksum, a misread dot never passes for another serial reversed" w
       == rejected("operand 1: dots 1-44: the checksum is 81, and should be 0")
     expect run_command("{command} --checksum 101 --repair {row}")
       == printed("679 repaired dot 20\n")
+
+    short = "1111100001100001100011000110011001100001111"
+    expect run_command("{command} --checksum 101 --repair", input: "{row}\n{short}\n") == rejected(
+      "line 2: dot 44: the row ends too soon, since the length is 44",
+      stdout: "679 repaired dot 20\n",
+    )
 
     // This is 28 backward, and one dot from both 3920 and 3937, so it can't be repaired either.
     expect run_command("{command} --checksum 7 --repair 1111100011001111000011000011000011111")
