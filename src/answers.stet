@@ -1,5 +1,6 @@
 // What `check`, `encode` and `decode` answer to one operand or line, from text to text.
 import big { Nat }
+import cli
 import ./codebook { Codebook, Misread, names_misread, nothing_else_decodes }
 import ./dots { Dot, flipped, spells }
 import ./legality { is_first_fault, is_legal }
@@ -82,19 +83,45 @@ pub fn encode_serial(book: Codebook, text: [u8]) -> Text {
   }
 }
 
-pub fn decode_row(book: Codebook, text: [u8]) -> Text {
-  claim succeeds
-    == (is_row(text)
-      and book.is_pattern(dots_in(text))
-      and book.has_serial(book.serial_of(dots_in(text))))
-  claim if succeeds { result == decimal(book.serial_of(dots_in(text))) }
-  claim if fails e {
-    if is_row(text) {
-      any misread: Misread {
-        book.is_misread(dots_in(text), misread) and names_misread(e.reason, misread)
-      }
-    } else {
-      names_stray_character(e.reason, text)
+// What `decode` may try on a row that isn't a serial's pattern. The fields' comments are its help.
+pub data Decoding {
+  repair: Bool,      // mend a row that has one misread dot (needs --checksum)
+  either_way: Bool,  // also take a row that's backward, from a sheet that was fed upside down
+}
+
+pub Decoding is cli.Cli
+
+spec fn reversed_line(serial: Int) -> [u8] { decimal(serial) + " reversed" }
+
+// People count dots from 1.
+spec fn repaired_line(serial: Int, at: Int) -> [u8] {
+  decimal(serial) + " repaired dot " + signed_decimal(at + 1)
+}
+
+// These are the rows that `--either-way` answers as reversed.
+spec fn is_upside_down(book: Codebook, row: [Dot]) -> Bool {
+  not (book.is_pattern(row) and book.has_serial(book.serial_of(row)))
+    and is_backward_pattern(book, row)
+    and not checksum_must_catch(book, row)
+}
+
+// Tries the row as given, then backward, and then repaired, as far as the options allow.
+pub fn decode_row(book: Codebook, text: [u8], decoding: Decoding) -> Text {
+  spec given = dots_in(text)
+  claim if not is_row(text) {
+    fails e and names_stray_character(e.reason, text)
+  } else if book.is_pattern(given) and book.has_serial(book.serial_of(given)) {
+    succeeds and result == decimal(book.serial_of(given))
+  } else if decoding.either_way and is_upside_down(book, given) {
+    succeeds and result == reversed_line(book.serial_of(given.reversed()))
+  } else if decoding.repair and (any at in 0..given.size { alone_mends(book, given, at) }) {
+    succeeds and any at in 0..given.size {
+      alone_mends(book, given, at)
+        and result == repaired_line(book.serial_of(flipped(given, at)), at)
+    }
+  } else {
+    fails e and any misread: Misread {
+      book.is_misread(given, misread) and names_misread(e.reason, misread)
     }
   }
 
@@ -102,105 +129,68 @@ pub fn decode_row(book: Codebook, text: [u8]) -> Text {
   claim terminates
 
   row = parse_row(text)
-  serial = book.decode(row) catch misread { fail Rejection { reason: book.explain(misread) } }
-  serial.decimal()
-}
-
-// People count dots from 1.
-spec fn repaired_line(serial: Int, at: Int) -> [u8] {
-  decimal(serial) + " repaired dot " + signed_decimal(at + 1)
-}
-
-// This is `decode --repair`.
-pub fn decode_or_repair_row(book: Codebook, text: [u8]) -> Text {
-  claim if decode_row(book, text) returns serial { succeeds and result == serial }
-  claim if decode_row(book, text) fails _ and succeeds {
-    is_row(text) and any at in 0..text.size {
-      alone_mends(book, dots_in(text), at)
-        and result == repaired_line(book.serial_of(flipped(dots_in(text), at)), at)
+  book.decode(row).decimal() catch misread {
+    if decoding.either_way and find_reversal(book, row) is some(serial) {
+      "{serial.decimal()} reversed"
+    } else if decoding.repair and find_repair(book, row) is some(repair) {
+      "{repair.serial.decimal()} repaired dot {repair.at + 1}"
+    } else {
+      fail Rejection { reason: book.explain(misread) }
     }
   }
+}
 
-  claim if fails e { decode_row(book, text) fails plain and plain == e }
+// This is `decode` with neither option.
+const as_given = Decoding { repair: false, either_way: false }
 
-  claim if fails and is_row(text) {
-    every at in 0..text.size { not alone_mends(book, dots_in(text), at) }
-  }
-
-  claim never panics except ["deep recursion"]  // Big numbers are converted by halves.
-  claim terminates
-
-  decode_row(book, text) catch rejection {
-    row = dots.parse(text) catch _ { fail rejection }
-    repair = find_repair(book, row) else fail rejection
-    "{repair.serial.decimal()} repaired dot {repair.at + 1}"
+// A row that's rejected has the same message as with neither option.
+pub proof fn options_change_no_message(book: Codebook, text: [u8], decoding: Decoding) {
+  claim if decode_row(book, text, decoding) fails rejection {
+    decode_row(book, text, as_given) fails plain and plain == rejection
   }
 }
 
-// This is `decode` without `--either-way`.
-pub fn decode_as_it_stands(book: Codebook, text: [u8], may_repair: Bool) -> Text {
-  if may_repair { decode_or_repair_row(book, text) } else { decode_row(book, text) }
-}
+// Unless the row is upside down, `--either-way` makes no difference to it.
+pub proof fn either_way_changes_no_other_row(book: Codebook, text: [u8], repair: Bool) {
+  require not (is_row(text) and is_upside_down(book, dots_in(text)))
 
-spec fn reversed_line(serial: Int) -> [u8] { decimal(serial) + " reversed" }
-
-// These are the rows that `--either-way` answers as reversed.
-spec fn is_upside_down(book: Codebook, text: [u8]) -> Bool {
-  row = dots_in(text)
-  is_row(text)
-    and not (book.is_pattern(row) and book.has_serial(book.serial_of(row)))
-    and is_backward_pattern(book, row)
-    and not checksum_must_catch(book, row)
-}
-
-// This is `decode --either-way`.
-pub fn decode_either_way(book: Codebook, text: [u8], may_repair: Bool) -> Text {
-  claim if decode_row(book, text) returns serial { succeeds and result == serial }
-  claim if is_upside_down(book, text) {
-    succeeds and result == reversed_line(book.serial_of(dots_in(text).reversed()))
+  spec one_way = Decoding { repair, either_way: false }
+  spec either_way = Decoding { repair, either_way: true }
+  claim if decode_row(book, text, either_way) returns line {
+    decode_row(book, text, one_way) returns plain and plain == line
   }
 
-  claim if succeeds and not is_upside_down(book, text) {
-    decode_as_it_stands(book, text, may_repair) returns plain and plain == result
-  }
-
-  claim if fails e {
-    decode_as_it_stands(book, text, may_repair) fails plain and plain == e
-  }
-
-  claim never panics except ["deep recursion"]  // Big numbers are converted by halves.
-  claim terminates
-
-  decode_row(book, text) catch _ {
-    serial =
-      find_reversal(book, parse_row(text)) else return decode_as_it_stands(book, text, may_repair)
-    "{serial.decimal()} reversed"
+  claim if decode_row(book, text, either_way) fails rejection {
+    decode_row(book, text, one_way) fails plain and plain == rejection
   }
 }
 
 // A serial's text becomes the text of a legal pattern, and decoding that prints the same number.
 // Unless it had leading zeros, that's the very same text.
-pub proof fn serial_texts_come_back(book: Codebook, text: [u8]) {
+pub proof fn serial_texts_come_back(book: Codebook, text: [u8], decoding: Decoding) {
   require is_serial(book, text)
   claim check_row(book.ranking.scanner, encode_serial(book, text)) == "legal"
-  claim decode_row(book, encode_serial(book, text)) == decimal(value_of_digits(text, 10))
+  claim decode_row(book, encode_serial(book, text), decoding) == decimal(value_of_digits(text, 10))
   claim if text.size == 1 or text[0] != '0' {
-    decode_row(book, encode_serial(book, text)).bytes == text
+    decode_row(book, encode_serial(book, text), decoding).bytes == text
   }
 }
 
 // Whatever is printed for a row encodes to that row again.
 pub proof fn row_texts_come_back(book: Codebook, text: [u8]) {
-  claim if decode_row(book, text) returns serial { encode_serial(book, serial).bytes == text }
+  claim if decode_row(book, text, as_given) returns serial {
+    encode_serial(book, serial).bytes == text
+  }
 
-  if decode_row(book, text) returns serial and encode_serial(book, serial) returns printed {
+  if decode_row(book, text, as_given) returns serial
+      and encode_serial(book, serial) returns printed {
     ranks_are_distinct(book.ranking.scanner.rules, dots_in(text), dots_in(printed))
   }
 }
 
 // An answer only says "reversed" if the row, read backward, is what's printed for that serial.
-pub proof fn reversed_rows_are_exact(book: Codebook, text: [u8], may_repair: Bool) {
-  claim if decode_either_way(book, text, may_repair) returns line and line.ends_with("reversed") {
+pub proof fn reversed_rows_are_exact(book: Codebook, text: [u8], decoding: Decoding) {
+  claim if decode_row(book, text, decoding) returns line and line.ends_with("reversed") {
     book.decode(dots_in(text).reversed()) returns serial
       and line == reversed_line(serial.value())
       and book.encode(serial) is some(printed)
@@ -221,17 +211,17 @@ spec fn is_misread_of(book: Codebook, text: [u8], serial: Nat, at: Int) -> Bool 
 }
 
 // With a checksum, one misread dot is always caught, and never credits another serial.
-pub proof fn one_misread_dot_is_caught(book: Codebook, text: [u8], serial: Nat, at: Int) {
+pub proof fn one_misread_dot_is_caught(
+  book: Codebook,
+  text: [u8],
+  decoding: Decoding,
+  serial: Nat,
+  at: Int,
+) {
   require book.ranking.scanner.rules.modulus is not none, is_misread_of(book, text, serial, at)
   claim check_row(book.ranking.scanner, text) fails _
-  claim decode_row(book, text) fails _
-  claim if decode_or_repair_row(book, text) returns line {
-    line == repaired_line(serial.value(), at)
-  }
-
-  claim decode_either_way(book, text, may_repair: false) fails _
-  claim if decode_either_way(book, text, may_repair: true) returns line {
-    line == repaired_line(serial.value(), at)
+  claim if decode_row(book, text, decoding) returns line {
+    decoding.repair and line == repaired_line(serial.value(), at)
   }
 
   if book.encode(serial) is some(pattern) {
@@ -241,13 +231,17 @@ pub proof fn one_misread_dot_is_caught(book: Codebook, text: [u8], serial: Nat, 
 }
 
 // If the modulus is over twice the length, one misread dot is always repaired.
-pub proof fn one_misread_dot_is_repaired(book: Codebook, text: [u8], serial: Nat, at: Int) {
+pub proof fn one_misread_dot_is_repaired(
+  book: Codebook,
+  text: [u8],
+  decoding: Decoding,
+  serial: Nat,
+  at: Int,
+) {
   require book.ranking.scanner.rules.modulus is some(modulus) and modulus > 2 * book.ranking.length
-  require is_misread_of(book, text, serial, at)
-  claim decode_or_repair_row(book, text) returns line and line == repaired_line(serial.value(), at)
-  claim decode_either_way(book, text, may_repair: true) returns line
-    and line == repaired_line(serial.value(), at)
+  require decoding.repair, is_misread_of(book, text, serial, at)
+  claim decode_row(book, text, decoding) returns line and line == repaired_line(serial.value(), at)
 
-  one_misread_dot_is_caught(book, text, serial, at)
+  one_misread_dot_is_caught(book, text, decoding, serial, at)
   if book.encode(serial) is some(pattern) { flipping_back_mends(book, pattern, at) }
 }

@@ -2,14 +2,12 @@
 import cli
 import io
 import system
-import ./answers {
-  Rejection, check_row, decode_as_it_stands, decode_either_way, decode_or_repair_row, decode_row,
-  encode_serial, parse_row,
-}
+import ./answers { Decoding, Rejection, check_row, decode_row, encode_serial, parse_row }
 import ./census { Census, MaxLength, TooFew }
 import ./codebook { Codebook, fits_within, has_room }
 import ./dots { spells }
 import ./legality { is_legal_so_far, pattern_count }
+import ./repair { find_repair }
 import ./reversal { find_reversal }
 import ./rules { Modulus, Rules, Widths }
 import ./scanner { Scanner }
@@ -58,13 +56,6 @@ data Numbering {
 Numbering is cli.Cli {
   serials as "--serials FIRST-LAST", max_length as "--max-length N"
 }
-
-data Decoding {
-  repair: Bool,      // mend a row that has one misread dot (needs --checksum)
-  either_way: Bool,  // also take a row that's backward, from a sheet that was fed upside down
-}
-
-Decoding is cli.Cli
 
 fn Command.repairs(self) -> Bool { self is :decode(_, _, decoding) and decoding.repair }
 
@@ -225,12 +216,14 @@ fn run(options: Options) {
     options.command is :encode(_, numbering) and options.gives_book(numbering, book)
   }
 
-  claim before decode_row(book, _) {
-    options.command is :decode(_, numbering, _) and options.gives_book(numbering, book)
+  claim before decode_row(book, _, used) {
+    options.command is :decode(_, numbering, decoding)
+      and used == decoding
+      and options.gives_book(numbering, book)
   }
 
   // A row is repaired only if the user asked for that, and has a checksum.
-  claim before decode_or_repair_row(book, _) {
+  claim before find_repair(book, _) {
     options.command is :decode(_, numbering, decoding)
       and decoding.repair
       and options.gives_book(numbering, book)
@@ -261,11 +254,7 @@ fn run(options: Options) {
     }
     :decode(rows, numbering, decoding) => {
       book = codebook_for(scanner, numbering.serials, numbering.max_length)
-      answer_each(rows, text => if decoding.either_way {
-        decode_either_way(book, text, decoding.repair)
-      } else {
-        decode_as_it_stands(book, text, decoding.repair)
-      })
+      answer_each(rows, text => decode_row(book, text, decoding))
     }
   }
 }
