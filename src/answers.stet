@@ -6,7 +6,7 @@ import ./dots { Dot, flipped, spells }
 import ./legality { is_first_fault, is_legal }
 import ./ranking { ranks_are_distinct }
 import ./repair { alone_mends, find_repair, flipping_back_mends, one_flip_is_illegal }
-import ./reversal { checksum_must_catch, find_reversal, is_backward_pattern }
+import ./reversal { checksum_must_catch, find_reversal }
 import ./rules { Fault, names_dots }
 import ./scanner { Scanner }
 import ./serials { is_number, parse_serial }
@@ -100,8 +100,8 @@ spec fn repaired_line(serial: Int, at: Int) -> [u8] {
 
 // These are the rows that `--either-way` answers as reversed.
 spec fn is_upside_down(book: Codebook, row: [Dot]) -> Bool {
-  not (book.is_pattern(row) and book.has_serial(book.serial_of(row)))
-    and is_backward_pattern(book, row)
+  not book.is_serial_pattern(row)
+    and book.is_serial_pattern(row.reversed())
     and not checksum_must_catch(book, row)
 }
 
@@ -110,7 +110,7 @@ pub fn decode_row(book: Codebook, text: [u8], decoding: Decoding) -> Text {
   spec given = dots_in(text)
   claim if not is_row(text) {
     fails e and names_stray_character(e.reason, text)
-  } else if book.is_pattern(given) and book.has_serial(book.serial_of(given)) {
+  } else if book.is_serial_pattern(given) {
     succeeds and result == decimal(book.serial_of(given))
   } else if decoding.either_way and is_upside_down(book, given) {
     succeeds and result == reversed_line(book.serial_of(given.reversed()))

@@ -40,6 +40,11 @@ pub spec fn Codebook.serial_of(self, row: [Dot]) -> Int {
   @serials.first.value() + rank_of(@ranking.scanner.rules, row)
 }
 
+// The row is the pattern of a serial in the range. Any other legal row of the length is *unused*.
+pub spec fn Codebook.is_serial_pattern(self, row: [Dot]) -> Bool {
+  @is_pattern(row) and @has_serial(@serial_of(row))
+}
+
 spec fn Codebook.parts_from_last_at(self, row: [Dot], at: Size) -> Bool {
   @encode(@serials.last) is some(last)
     and at < min(row.size, last.size)
@@ -115,7 +120,7 @@ pub type Misread =
   | unused(at: Size)  // It's legal, but from this dot on it's past the last serial's pattern.
 
 pub fn Codebook.decode(self, row: [Dot]) -> Nat {
-  claim succeeds == (@is_pattern(row) and @has_serial(@serial_of(row)))
+  claim succeeds == @is_serial_pattern(row)
   claim if succeeds { result.value() == @serial_of(row) }
   claim if fails misread { @is_misread(row, misread) }
   claim never panics

@@ -12,9 +12,7 @@ pub data Repair { serial: Nat, at: Size }
 
 // Flipping the dot at this index makes the row the pattern of a serial in the range.
 pub spec fn mends(book: Codebook, row: [Dot], at: Int) -> Bool {
-  0 <= at < row.size
-    and book.is_pattern(flipped(row, at))
-    and book.has_serial(book.serial_of(flipped(row, at)))
+  0 <= at < row.size and book.is_serial_pattern(flipped(row, at))
 }
 
 pub spec fn alone_mends(book: Codebook, row: [Dot], at: Int) -> Bool {
@@ -92,7 +90,7 @@ pub proof fn one_flip_is_illegal(rules: Rules, pattern: [Dot], at: Int) {
 // Flipping the misread dot back always mends the row, so no other dot can be the only one that
 // does. If the modulus is over twice the length, no other does at all.
 pub proof fn flipping_back_mends(book: Codebook, pattern: [Dot], at: Int) {
-  require book.is_pattern(pattern), book.has_serial(book.serial_of(pattern)), 0 <= at < pattern.size
+  require book.is_serial_pattern(pattern), 0 <= at < pattern.size
   claim flipped(flipped(pattern, at), at) == pattern and mends(book, flipped(pattern, at), at)
   claim if book.ranking.scanner.rules.modulus is some(modulus) and modulus > 2 * pattern.size {
     alone_mends(book, flipped(pattern, at), at)

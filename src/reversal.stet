@@ -4,11 +4,6 @@ import ./codebook { Codebook }
 import ./dots { Dot }
 import ./repair { is_one_dot_off, mends }
 
-// Read backward, the row is the pattern of a serial in the range.
-pub spec fn is_backward_pattern(book: Codebook, row: [Dot]) -> Bool {
-  book.is_pattern(row.reversed()) and book.has_serial(book.serial_of(row.reversed()))
-}
-
 // There's a checksum, and the row may be a serial's pattern with one dot misread.
 pub spec fn checksum_must_catch(book: Codebook, row: [Dot]) -> Bool {
   book.ranking.scanner.rules.modulus is not none and any at in 0..row.size { mends(book, row, at) }
@@ -17,7 +12,7 @@ pub spec fn checksum_must_catch(book: Codebook, row: [Dot]) -> Bool {
 // Returns the serial whose pattern is the row read backward, unless the checksum has to catch it.
 pub fn find_reversal(book: Codebook, row: [Dot]) -> Nat? {
   claim (result is not none)
-    == (is_backward_pattern(book, row) and not checksum_must_catch(book, row))
+    == (book.is_serial_pattern(row.reversed()) and not checksum_must_catch(book, row))
   claim if result is some(serial) { serial.value() == book.serial_of(row.reversed()) }
   claim never panics
 
