@@ -184,7 +184,7 @@ pub proof fn row_texts_come_back(book: Codebook, text: [u8]) {
 
   if decode_row(book, text, as_given) returns serial
       and encode_serial(book, serial) returns printed {
-    ranks_are_distinct(book.ranking.scanner.rules, dots_in(text), dots_in(printed))
+    ranks_are_distinct(book.rules(), dots_in(text), dots_in(printed))
   }
 }
 
@@ -218,14 +218,14 @@ pub proof fn one_misread_dot_is_caught(
   serial: Nat,
   at: Int,
 ) {
-  require book.ranking.scanner.rules.modulus is not none, is_misread_of(book, text, serial, at)
+  require book.rules().modulus is not none, is_misread_of(book, text, serial, at)
   claim check_row(book.ranking.scanner, text) fails _
   claim if decode_row(book, text, decoding) returns line {
     decoding.repair and line == repaired_line(serial.value(), at)
   }
 
   if book.encode(serial) is some(pattern) {
-    one_flip_is_illegal(book.ranking.scanner.rules, pattern, at)
+    one_flip_is_illegal(book.rules(), pattern, at)
     flipping_back_mends(book, pattern, at)
   }
 }
@@ -238,7 +238,7 @@ pub proof fn one_misread_dot_is_repaired(
   serial: Nat,
   at: Int,
 ) {
-  require book.ranking.scanner.rules.modulus is some(modulus) and modulus > 2 * book.ranking.length
+  require book.rules().modulus is some(modulus) and modulus > 2 * book.ranking.length
   require decoding.repair, is_misread_of(book, text, serial, at)
   claim decode_row(book, text, decoding) returns line and line == repaired_line(serial.value(), at)
 

@@ -15,10 +15,10 @@ part proofs/codebook
 
 pub type Codebook { pub readonly serials: Serials, pub readonly ranking: Ranking }
   // The length has a pattern for every serial, and no shorter length has.
-  claim has_room(@ranking.scanner.rules, @ranking.length, @serials)
-  claim every shorter in 0..@ranking.length {
-    not has_room(@ranking.scanner.rules, shorter, @serials)
-  }
+  claim has_room(@rules(), @ranking.length, @serials)
+  claim every shorter in 0..@ranking.length { not has_room(@rules(), shorter, @serials) }
+
+pub fn Codebook.rules(self) -> read Rules { @ranking.scanner.rules }
 
 pub spec fn has_room(rules: Rules, length: Int, serials: Serials) -> Bool {
   pattern_count(rules, length) > serials.last.value() - serials.first.value()
@@ -33,11 +33,11 @@ pub spec fn Codebook.has_serial(self, serial: Int) -> Bool {
 }
 
 pub spec fn Codebook.is_pattern(self, row: [Dot]) -> Bool {
-  row.size == @ranking.length and is_legal(@ranking.scanner.rules, row)
+  row.size == @ranking.length and is_legal(@rules(), row)
 }
 
 pub spec fn Codebook.serial_of(self, row: [Dot]) -> Int {
-  @serials.first.value() + rank_of(@ranking.scanner.rules, row)
+  @serials.first.value() + rank_of(@rules(), row)
 }
 
 // The row is the pattern of a serial in the range. Any other legal row of the length is *unused*.
@@ -62,15 +62,14 @@ spec fn Codebook.goes_before_length(self, row: [Dot], fault: Fault) -> Bool {
 
 spec fn Codebook.length_goes_first(self, row: [Dot]) -> Bool {
   every fault: Fault {
-    if is_fault(@ranking.scanner.rules, row, fault) { not @goes_before_length(row, fault) }
+    if is_fault(@rules(), row, fault) { not @goes_before_length(row, fault) }
   }
 }
 
 // This is the reason to give for rejecting the row.
 pub spec fn Codebook.is_misread(self, row: [Dot], misread: Misread) -> Bool {
   match misread {
-    :illegal(fault) =>
-      is_first_fault(@ranking.scanner.rules, row, fault) and @goes_before_length(row, fault)
+    :illegal(fault) => is_first_fault(@rules(), row, fault) and @goes_before_length(row, fault)
     :too_short(at) => at == row.size < @ranking.length and @length_goes_first(row)
     :too_long(at) => at == @ranking.length < row.size and @length_goes_first(row)
     :unused(at) =>
@@ -138,7 +137,7 @@ fn Codebook.misread_at_wrong_length(self, row: [Dot]) -> Misread {
   proved require row.size != @ranking.length
   claim @is_misread(row, result)
 
-  proof marker_takes_room(@ranking.scanner.rules, [], @ranking.length)
+  proof marker_takes_room(@rules(), [], @ranking.length)
   length = @ranking.length
   _ = @ranking.scanner.scan(row) catch fault {
     if fault.end <= length { return :illegal(fault) }
@@ -173,7 +172,7 @@ pub fn Codebook.explain(self, misread: Misread) -> Text {
   claim names_misread(result, misread)
 
   match misread {
-    :illegal(fault) => @ranking.scanner.rules.explain(fault)
+    :illegal(fault) => @rules().explain(fault)
     :too_short(at) => "dot {at + 1}: the row ends too soon, since the length is {@ranking.length}"
     :too_long(at) => "dot {at + 1}: the row goes on too long, since the length is {@ranking.length}"
     :unused(at) => "dot {at + 1}: the pattern is legal, but lies beyond serial {@serials.last}"
@@ -184,7 +183,7 @@ pub fn Codebook.explain(self, misread: Misread) -> Text {
 pub proof fn serials_come_back(book: Codebook, serial: Nat) {
   require book.has_serial(serial.value())
   claim book.encode(serial) is some(row)
-    and is_legal(book.ranking.scanner.rules, row)
+    and is_legal(book.rules(), row)
     and book.decode(dots.parse(dots.format(row))).value() == serial.value()
 }
 
@@ -195,7 +194,7 @@ pub proof fn nothing_else_decodes(book: Codebook, row: [Dot], serial: Nat) {
   }
 
   if book.encode(serial) is some(printed) and book.is_pattern(row) {
-    ranks_are_distinct(book.ranking.scanner.rules, row, printed)
+    ranks_are_distinct(book.rules(), row, printed)
   }
 }
 
@@ -213,7 +212,7 @@ pub proof fn serials_are_in_dictionary_order(book: Codebook, serial: Nat, other:
   }
 
   if book.encode(serial) is some(row) and book.encode(other) is some(other_row) {
-    ranks_are_in_dictionary_order(book.ranking.scanner.rules, row, other_row)
+    ranks_are_in_dictionary_order(book.rules(), row, other_row)
   }
 }
 
@@ -225,7 +224,7 @@ pub proof fn no_pattern_is_skipped(book: Codebook, row: [Dot], serial: Nat) {
   }
 
   if book.encode(serial) is some(printed) {
-    ranks_are_in_dictionary_order(book.ranking.scanner.rules, row, printed)
+    ranks_are_in_dictionary_order(book.rules(), row, printed)
   }
 
   if book.decode(row) returns decoded { nothing_else_decodes(book, row, decoded) }
@@ -234,25 +233,25 @@ pub proof fn no_pattern_is_skipped(book: Codebook, row: [Dot], serial: Nat) {
 // The rules and the range settle the length and every pattern. So the maximum length can change
 // neither, and a sheet can be decoded without knowing which print head it was made for.
 pub proof fn rules_and_range_settle_patterns(book: Codebook, other: Codebook, serial: Nat) {
-  require book.ranking.scanner.rules == other.ranking.scanner.rules, book.serials == other.serials
+  require book.rules() == other.rules(), book.serials == other.serials
   claim book.ranking.length == other.ranking.length
   claim book.encode(serial) == other.encode(serial)
 
   if book.encode(serial) is some(row) and other.encode(serial) is some(other_row) {
-    ranks_are_distinct(book.ranking.scanner.rules, row, other_row)
+    ranks_are_distinct(book.rules(), row, other_row)
   }
 }
 
 // A range's end can grow for as long as its length has room, and no pattern changes.
 pub proof fn growing_within_count_keeps_patterns(book: Codebook, grown: Codebook, serial: Nat) {
-  require book.ranking.scanner.rules == grown.ranking.scanner.rules
+  require book.rules() == grown.rules()
   require book.serials.first == grown.serials.first
   require book.serials.last.value() <= grown.serials.last.value()
-  require has_room(book.ranking.scanner.rules, book.ranking.length, grown.serials)
+  require has_room(book.rules(), book.ranking.length, grown.serials)
   claim grown.ranking.length == book.ranking.length
   claim if book.has_serial(serial.value()) { grown.encode(serial) == book.encode(serial) }
 
   if book.encode(serial) is some(row) and grown.encode(serial) is some(grown_row) {
-    ranks_are_distinct(book.ranking.scanner.rules, row, grown_row)
+    ranks_are_distinct(book.rules(), row, grown_row)
   }
 }

@@ -71,7 +71,7 @@ spec fn Options.gives(self, rules: Rules) -> Bool {
 }
 
 spec fn Options.gives_book(self, numbering: Numbering, book: Codebook) -> Bool {
-  @gives(book.ranking.scanner.rules)
+  @gives(book.rules())
     and book.serials == numbering.serials
     and book.ranking.length <= numbering.max_length
 }
@@ -227,7 +227,7 @@ fn run(options: Options) {
     options.command is :decode(_, numbering, decoding)
       and decoding.repair
       and options.gives_book(numbering, book)
-      and book.ranking.scanner.rules.modulus is not none
+      and book.rules().modulus is not none
   }
 
   // A row is read backward only if the user asked for that.

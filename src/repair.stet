@@ -32,7 +32,7 @@ fn serial_after_flip(book: Codebook, row: [Dot], at: Size) -> Nat? {
   // so a long space isn't read again for each of its dots.
   if 0 < at < row.size - 1 and row[at - 1] == row[at] and row[at + 1] == row[at] {
     prove is_run(flipped(row, at), at, at + 1)
-    if book.ranking.scanner.rules.widths(row[at].opposite()).min > 1 { return none }
+    if book.rules().widths(row[at].opposite()).min > 1 { return none }
   }
 
   book.decode(flip(row, at)) catch _ { return none }
@@ -92,11 +92,11 @@ pub proof fn one_flip_is_illegal(rules: Rules, pattern: [Dot], at: Int) {
 pub proof fn flipping_back_mends(book: Codebook, pattern: [Dot], at: Int) {
   require book.is_serial_pattern(pattern), 0 <= at < pattern.size
   claim flipped(flipped(pattern, at), at) == pattern and mends(book, flipped(pattern, at), at)
-  claim if book.ranking.scanner.rules.modulus is some(modulus) and modulus > 2 * pattern.size {
+  claim if book.rules().modulus is some(modulus) and modulus > 2 * pattern.size {
     alone_mends(book, flipped(pattern, at), at)
   }
 
-  if book.ranking.scanner.rules.modulus is some(modulus) and modulus > 2 * pattern.size {
+  if book.rules().modulus is some(modulus) and modulus > 2 * pattern.size {
     prove every other in 0..pattern.size {
       if other != at { not mends(book, flipped(pattern, at), other) }
     } by {

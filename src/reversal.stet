@@ -6,7 +6,7 @@ import ./repair { is_one_dot_off, mends }
 
 // There's a checksum, and the row may be a serial's pattern with one dot misread.
 pub spec fn checksum_must_catch(book: Codebook, row: [Dot]) -> Bool {
-  book.ranking.scanner.rules.modulus is not none and any at in 0..row.size { mends(book, row, at) }
+  book.rules().modulus is not none and any at in 0..row.size { mends(book, row, at) }
 }
 
 // Returns the serial whose pattern is the row read backward, unless the checksum has to catch it.
@@ -20,6 +20,6 @@ pub fn find_reversal(book: Codebook, row: [Dot]) -> Nat? {
 
   // One misread dot can turn a pattern into another one backward, and a checksum promises that one
   // misread dot never gives another serial.
-  if book.ranking.scanner.rules.modulus is not none and is_one_dot_off(book, row) { return none }
+  if book.rules().modulus is not none and is_one_dot_off(book, row) { return none }
   serial
 }
