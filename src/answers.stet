@@ -1,7 +1,7 @@
 // What `check`, `encode` and `decode` answer to one operand or line, from text to text.
 import big { Nat }
 import cli
-import ./codebook { Codebook, Misread, names_misread, nothing_else_decodes }
+import ./codebook { Codebook, DecodeError, names_dots_at_fault, nothing_else_decodes }
 import ./dots { Dot, flipped, spells }
 import ./legality { is_first_fault, is_legal }
 import ./ranking { ranks_are_distinct }
@@ -120,8 +120,8 @@ pub fn decode_row(book: Codebook, text: [u8], decoding: Decoding) -> Text {
         and result == repaired_line(book.serial_of(flipped(given, at)), at)
     }
   } else {
-    fails e and any misread: Misread {
-      book.is_misread(given, misread) and names_misread(e.reason, misread)
+    fails e and any reason: DecodeError {
+      book.is_reason_to_reject(given, reason) and names_dots_at_fault(e.reason, reason)
     }
   }
 
@@ -129,13 +129,13 @@ pub fn decode_row(book: Codebook, text: [u8], decoding: Decoding) -> Text {
   claim terminates
 
   row = parse_row(text)
-  book.decode(row).decimal() catch misread {
+  book.decode(row).decimal() catch reason {
     if decoding.either_way and find_reversal(book, row) is some(serial) {
       "{serial.decimal()} reversed"
     } else if decoding.repair and find_repair(book, row) is some(repair) {
       "{repair.serial.decimal()} repaired dot {repair.at + 1}"
     } else {
-      fail Rejection { reason: book.explain(misread) }
+      fail Rejection { reason: book.explain(reason) }
     }
   }
 }
@@ -202,7 +202,7 @@ pub proof fn reversed_rows_are_exact(book: Codebook, text: [u8], decoding: Decod
   }
 }
 
-// The text is this serial's pattern with the dot at this index flipped.
+// The text is this serial's pattern with the dot at this index *misread*, which means flipped.
 spec fn is_misread_of(book: Codebook, text: [u8], serial: Nat, at: Int) -> Bool {
   is_row(text)
     and book.encode(serial) is some(pattern)

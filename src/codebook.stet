@@ -32,6 +32,7 @@ pub spec fn Codebook.has_serial(self, serial: Int) -> Bool {
   @serials.first.value() <= serial <= @serials.last.value()
 }
 
+// The row is legal and has the right length, whether or not the range uses it.
 pub spec fn Codebook.is_pattern(self, row: [Dot]) -> Bool {
   row.size == @ranking.length and is_legal(@rules(), row)
 }
@@ -40,7 +41,7 @@ pub spec fn Codebook.serial_of(self, row: [Dot]) -> Int {
   @serials.first.value() + rank_of(@rules(), row)
 }
 
-// The row is the pattern of a serial in the range. Any other legal row of the length is *unused*.
+// The row is the pattern of a serial in the range. Any other pattern is *unused*.
 pub spec fn Codebook.is_serial_pattern(self, row: [Dot]) -> Bool {
   @is_pattern(row) and @has_serial(@serial_of(row))
 }
@@ -67,8 +68,8 @@ spec fn Codebook.length_goes_first(self, row: [Dot]) -> Bool {
 }
 
 // This is the reason to give for rejecting the row.
-pub spec fn Codebook.is_misread(self, row: [Dot], misread: Misread) -> Bool {
-  match misread {
+pub spec fn Codebook.is_reason_to_reject(self, row: [Dot], reason: DecodeError) -> Bool {
+  match reason {
     :illegal(fault) => is_first_fault(@rules(), row, fault) and @goes_before_length(row, fault)
     :too_short(at) => at == row.size < @ranking.length and @length_goes_first(row)
     :too_long(at) => at == @ranking.length < row.size and @length_goes_first(row)
@@ -112,7 +113,7 @@ pub fn Codebook.encode(self, serial: Nat) -> List<Dot>? {
 }
 
 // Why a row can't be decoded. `at` is the index of the dot at fault.
-pub type Misread =
+pub type DecodeError =
   | illegal(Fault)
   | too_short(at: Size)
   | too_long(at: Size)
@@ -121,21 +122,21 @@ pub type Misread =
 pub fn Codebook.decode(self, row: [Dot]) -> Nat {
   claim succeeds == @is_serial_pattern(row)
   claim if succeeds { result.value() == @serial_of(row) }
-  claim if fails misread { @is_misread(row, misread) }
+  claim if fails reason { @is_reason_to_reject(row, reason) }
   claim never panics
 
-  if row.size != @ranking.length { fail @misread_at_wrong_length(row) }
-  rank = @ranking.rank(row) catch fault { fail Misread.illegal(fault) }
+  if row.size != @ranking.length { fail @error_at_wrong_length(row) }
+  rank = @ranking.rank(row) catch fault { fail DecodeError.illegal(fault) }
   serial = @serials.first.add(rank)
-  if serial.compare(@serials.last) > 0 { fail Misread.unused(@parting_from_last(row)) }
+  if serial.compare(@serials.last) > 0 { fail DecodeError.unused(@parting_from_last(row)) }
   serial
 }
 
 // A broken rule is the better clue to where a dot was lost or gained, so it's reported if it comes
 // before the row's length goes wrong.
-fn Codebook.misread_at_wrong_length(self, row: [Dot]) -> Misread {
+fn Codebook.error_at_wrong_length(self, row: [Dot]) -> DecodeError {
   proved require row.size != @ranking.length
-  claim @is_misread(row, result)
+  claim @is_reason_to_reject(row, result)
 
   proof marker_takes_room(@rules(), [], @ranking.length)
   length = @ranking.length
@@ -160,18 +161,18 @@ fn Codebook.parting_from_last(self, row: [Dot]) -> Size {
   panic("an unused pattern isn't the last serial's")
 }
 
-pub spec fn names_misread(message: [u8], misread: Misread) -> Bool {
-  match misread {
+pub spec fn names_dots_at_fault(message: [u8], reason: DecodeError) -> Bool {
+  match reason {
     :illegal(fault) => names_dots(message, fault.start, fault.end)
     :too_short(at) | :too_long(at) | :unused(at) => names_dots(message, at, at + 1)
   }
 }
 
 // Says where a row is at fault and what's wrong there. People count dots from 1.
-pub fn Codebook.explain(self, misread: Misread) -> Text {
-  claim names_misread(result, misread)
+pub fn Codebook.explain(self, reason: DecodeError) -> Text {
+  claim names_dots_at_fault(result, reason)
 
-  match misread {
+  match reason {
     :illegal(fault) => @rules().explain(fault)
     :too_short(at) => "dot {at + 1}: the row ends too soon, since the length is {@ranking.length}"
     :too_long(at) => "dot {at + 1}: the row goes on too long, since the length is {@ranking.length}"
@@ -199,8 +200,13 @@ pub proof fn nothing_else_decodes(book: Codebook, row: [Dot], serial: Nat) {
 }
 
 // What `decode` claims leaves it no choice of reason.
-pub proof fn only_one_misread(book: Codebook, row: [Dot], one: Misread, other: Misread) {
-  require book.is_misread(row, one), book.is_misread(row, other)
+pub proof fn only_one_reason_to_reject(
+  book: Codebook,
+  row: [Dot],
+  one: DecodeError,
+  other: DecodeError,
+) {
+  require book.is_reason_to_reject(row, one), book.is_reason_to_reject(row, other)
   claim one == other
 }
 

@@ -3,13 +3,13 @@ import ./rules { Rules, Widths }
 
 fn nat(number: Int) -> Nat { Nat.from_u64(u64(number)) }
 
-fn misread_of(book: Codebook, row: Str) -> Misread? {
-  _ = book.decode(row_of(row)) catch misread { return misread }
+fn error_of(book: Codebook, row: Str) -> DecodeError? {
+  _ = book.decode(row_of(row)) catch reason { return reason }
   none
 }
 
 // Why a row that has no serial is rejected, given the last serial's pattern.
-fn expected_misread(model: Model, last: Str, row: Str) -> Misread {
+fn expected_error(model: Model, last: Str, row: Str) -> DecodeError {
   length = last.size
   if row.size == length {
     if model.fault(row) is some(fault) { return :illegal(fault) }
@@ -44,7 +44,7 @@ test "just the first patterns of the shortest length decode, and other rows have
             expect book.encode(nat(50 + position)) == row_of(row)
             expect book.decode(row_of(row)) == nat(50 + position)
           } else {
-            expect misread_of(book, row) == expected_misread(model, used[count - 1], row)
+            expect error_of(book, row) == expected_error(model, used[count - 1], row)
           }
         }
       }
