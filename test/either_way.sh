@@ -1,13 +1,7 @@
 #!/bin/sh
 # Tries the built program, $PROGRAM, on 10,000 sheets that were fed upside down, and works out what
 # it should answer from a table of their patterns.
-set -eu
-export LC_ALL=C
-
-fail() {
-  echo "$1"
-  exit 1
-}
+. "$(dirname "$0")/helpers.sh"
 
 # check_sheets INK M MISTAKEN WITHHELD
 # M is empty for no checksum. The last two are README.md's counts of the backward rows that are
@@ -41,7 +35,7 @@ check_sheets() {
   [ "$(cat counts)" = "$3 $4" ] || fail "expected $3 $4 with $options, but got $(cat counts)"
 
   # This takes about a tenth of a second.
-  timeout 10 "$PROGRAM" decode $options --either-way < backward > answers
+  within 10 decode $options --either-way < backward > answers
   cmp answers expected
 
   [ -n "$2" ] || return 0
@@ -70,8 +64,6 @@ check_sheets 28 500 0 0
 check_sheets 35 1000 0 0
 
 # A row of ten million dots is rejected without trying each of them.
-code=0
 head -c 10000000 /dev/zero | tr '\0' 1 \
-  | timeout 30 "$PROGRAM" decode $options --either-way --repair 2> errors || code=$?
-[ "$code" = 1 ] || fail "expected exit code 1, but got $code"
-echo 'stripes: line 1: dot 6: expected the start marker 1111100' | cmp - errors
+  | expect_rejection "line 1: dot 6: expected the start marker 1111100" \
+    within 30 decode $options --either-way --repair

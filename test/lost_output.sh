@@ -1,33 +1,27 @@
 #!/bin/sh
 # Tries the built program, $PROGRAM, where its output can't be written.
-set -eu
+. "$(dirname "$0")/helpers.sh"
 
 if [ ! -c /dev/full ]; then
   echo "there's no /dev/full" > "$SKIP_FILE"
   exit 0
 fi
 
-fail() {
-  echo "$1"
-  exit 1
-}
-
 stripes() {
-  timeout 20 "$PROGRAM" --bars 2-5 --spaces 2-4 --marker 1111100 --ink 20 "$@"
+  within 20 --bars 2-5 --spaces 2-4 --marker 1111100 --ink 20 "$@"
 }
 
 # on_full_disk COMMAND...
 on_full_disk() {
-  code=0
-  stripes "$@" > /dev/full 2> errors || code=$?
-  [ "$code" = 2 ] || fail "$*: expected exit code 2, but got $code"
-  echo 'stripes: "standard output": the disk is full' | cmp - errors
+  expect_exit 2 '"standard output": the disk is full' stripes "$@" > /dev/full
 }
 
 # on_closed_pipe COMMAND...
 on_closed_pipe() {
-  { stripes "$@" || echo "exit code $?" >&2; } 2> errors | head -n 1 > /dev/null
-  echo 'exit code 141' | cmp - errors
+  # A pipeline only has its last command's exit code, so a file says whether the check passed.
+  rm -f passed
+  { expect_exit 141 "" stripes "$@" && touch passed; } | head -n 1 > /dev/null
+  [ -e passed ] || fail "$*: a closed pipe didn't end it quietly"
 }
 
 # try_answers INPUT COMMAND...

@@ -1,23 +1,13 @@
 #!/bin/sh
 # Tries the built program, $PROGRAM, on ranges that don't fit, where a huge number stands for "no
 # limit". Each refusal takes a few seconds at most, and the timeout leaves room for a slow machine.
-set -eu
+. "$(dirname "$0")/helpers.sh"
 
-fail() {
-  echo "$1"
-  exit 1
-}
-
-# refuses NEEDED MAX_LENGTH MOST COMMAND...
+# refuses NEEDED MAX_LENGTH MOST ARGUMENT...
 refuses() {
-  message="too few patterns: the range needs $1, and no length up to $2 has over $3"
+  too_few="too few patterns: the range needs $1, and no length up to $2 has over $3"
   shift 3
-  code=0
-  echo 0 | timeout 30 "$PROGRAM" "$@" > output 2> errors || code=$?
-  [ "$code" != 124 ] || fail "$*: no answer in 30 seconds"
-  [ "$code" = 1 ] || fail "$*: expected exit code 1, but got $code"
-  [ ! -s output ] || fail "$*: expected nothing to be printed"
-  echo "stripes: $message" | cmp - errors
+  echo 0 | expect_rejection "$too_few" within 30 "$@"
 }
 
 for command in shortest encode decode; do
@@ -33,9 +23,8 @@ refuses 10 1000000 1 \
   encode --bars 2 --spaces 2-3 --ink 1000000000 --marker 11000 --serials 0-9 --max-length 1000000
 
 # A range that needs more than the usual 10,000 dots isn't refused if it asks for them.
-"$PROGRAM" shortest --bars 2-5 --spaces 2-1000000 --ink 7 --marker 1111100 --serials 0-9999 \
-  --max-length 10008 > output
-echo '10008 10000' | cmp - output
+expect_answer "10008 10000" "$PROGRAM" shortest \
+  --bars 2-5 --spaces 2-1000000 --ink 7 --marker 1111100 --serials 0-9999 --max-length 10008
 
 # A refusal leaves all of the input for the next reader.
 echo 11111000111000111000011000011100 > input

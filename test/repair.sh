@@ -1,13 +1,7 @@
 #!/bin/sh
 # Tries the built program, $PROGRAM, on every misread dot of 10,000 serials, and judges its rows
 # with ordinary text tools.
-set -eu
-export LC_ALL=C
-
-fail() {
-  echo "$1"
-  exit 1
-}
+. "$(dirname "$0")/helpers.sh"
 
 options="--bars 2-5 --spaces 2-4 --ink 28 --marker 1111100 --checksum 97 --serials 0-9999"
 
@@ -33,12 +27,10 @@ awk '{
 
 # 10,000 repairs may take a few seconds at most. They take about a tenth of one.
 awk 'NR % 43 == 0' misread | head -n 10000 > sample
-timeout 5 "$PROGRAM" decode $options --repair < sample > repaired || fail "slow or failed repairs"
+within 5 decode $options --repair < sample > repaired || fail "slow or failed repairs"
 awk 'NR % 43 == 0' expected | head -n 10000 | cmp - repaired
 
 # A row of ten million dots is rejected without trying each of them.
-code=0
-head -c 10000000 /dev/zero | tr '\0' 1 | timeout 30 "$PROGRAM" decode $options --repair 2> errors \
-  || code=$?
-[ "$code" = 1 ] || fail "expected exit code 1, but got $code"
-echo 'stripes: line 1: dot 6: expected the start marker 1111100' | cmp - errors
+head -c 10000000 /dev/zero | tr '\0' 1 \
+  | expect_rejection "line 1: dot 6: expected the start marker 1111100" \
+    within 30 decode $options --repair

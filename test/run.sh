@@ -1,12 +1,6 @@
 #!/bin/sh
 # Tries the built program, $PROGRAM, at full size, and judges its rows with ordinary text tools.
-set -eu
-export LC_ALL=C
-
-fail() {
-  echo "$1"
-  exit 1
-}
+. "$(dirname "$0")/helpers.sh"
 
 # stripes INK COMMAND...
 stripes() {
@@ -49,13 +43,9 @@ printf '%s\n' 0 1 18446744073709551615 18446744073709551616 "${nines%9}8" "$nine
 check_serials 450 "0-$nines"
 
 # A row of ten million dots is rejected where it first goes wrong.
-code=0
-head -c 10000000 /dev/zero | tr '\0' 1 | stripes 26 decode --serials 0-999 2> errors || code=$?
-[ "$code" = 1 ] || fail "expected exit code 1, but got $code"
-echo 'stripes: line 1: dot 6: expected the start marker 1111100' | cmp - errors
+head -c 10000000 /dev/zero | tr '\0' 1 \
+  | expect_rejection "line 1: dot 6: expected the start marker 1111100" \
+    stripes 26 decode --serials 0-999
 
 # Input that can't be read doesn't pass for an empty list of rows.
-code=0
-stripes 26 check < . 2> errors || code=$?
-[ "$code" = 2 ] || fail "expected exit code 2, but got $code"
-grep -q '^stripes: "standard input": ' errors
+expect_exit 2 "\"standard input\": it's a folder" stripes 26 check < .
