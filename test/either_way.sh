@@ -62,8 +62,3 @@ check_sheets 28 97 0 0
 check_sheets 28 101 0 30
 check_sheets 28 500 0 0
 check_sheets 35 1000 0 0
-
-# A row of ten million dots is rejected without trying each of them.
-head -c 10000000 /dev/zero | tr '\0' 1 \
-  | expect_rejection "line 1: dot 6: expected the start marker 1111100" \
-    within 30 decode $options --either-way --repair

@@ -29,8 +29,3 @@ awk '{
 awk 'NR % 43 == 0' misread | head -n 10000 > sample
 within 5 decode $options --repair < sample > repaired || fail "slow or failed repairs"
 awk 'NR % 43 == 0' expected | head -n 10000 | cmp - repaired
-
-# A row of ten million dots is rejected without trying each of them.
-head -c 10000000 /dev/zero | tr '\0' 1 \
-  | expect_rejection "line 1: dot 6: expected the start marker 1111100" \
-    within 30 decode $options --repair

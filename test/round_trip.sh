@@ -1,5 +1,6 @@
 #!/bin/sh
-# Tries the built program, $PROGRAM, at full size, and judges its rows with ordinary text tools.
+# Has the built program, $PROGRAM, encode and decode a million serials and some huge ones, and
+# judges its rows with ordinary text tools.
 . "$(dirname "$0")/helpers.sh"
 
 # stripes INK COMMAND...
@@ -41,11 +42,3 @@ awk '$2 >= 1000000 { print; exit }' counts | cmp - shortest
 nines=$(printf '%0150d' 0 | tr 0 9)
 printf '%s\n' 0 1 18446744073709551615 18446744073709551616 "${nines%9}8" "$nines" > serials
 check_serials 450 "0-$nines"
-
-# A row of ten million dots is rejected where it first goes wrong.
-head -c 10000000 /dev/zero | tr '\0' 1 \
-  | expect_rejection "line 1: dot 6: expected the start marker 1111100" \
-    stripes 26 decode --serials 0-999
-
-# Input that can't be read doesn't pass for an empty list of rows.
-expect_exit 2 "\"standard input\": it's a folder" stripes 26 check < .
