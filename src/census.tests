@@ -1,3 +1,4 @@
+import ./fixtures { nat }
 import ./model { Model, models, row_of }
 import ./rules { Rules, Widths }
 
@@ -36,7 +37,7 @@ test "the shortest length is the first at which the model has enough" {
     for length in 0..=10 {
       count = model.patterns(length).size
       for needed in most + 1..=count {
-        expect shortest(scanner, Nat.from_u64(u64(needed)), 10_000).length == length
+        expect shortest(scanner, nat(needed), 10_000).length == length
       }
 
       most = max(most, count)
@@ -51,9 +52,9 @@ test "up to each maximum, the search finds the model's highest count and refuses
     var best_length = 0
     for max_length in 1..=10 {
       if counts[max_length] > counts[best_length] { best_length = max_length }
-      most = Nat.from_u64(u64(counts[best_length]))
+      most = nat(counts[best_length])
       expect shortest(scanner, most, max_length).length == best_length
-      expect shortest(scanner, most.add(Nat.from_u64(1)), max_length) fails TooFew { most }
+      expect shortest(scanner, most.add(nat(1)), max_length) fails TooFew { most }
     }
   }
 }
@@ -67,8 +68,8 @@ test "the search ends when the ink runs out" {
   })
 
   // A later bar of 5 can only come last, so no length has more than one pattern.
-  expect shortest(scanner, Nat.from_u64(1), 10_000).length == 11
-  expect shortest(scanner, Nat.from_u64(2), 10_000) fails TooFew { most: Nat.from_u64(1) }
+  expect shortest(scanner, nat(1), 10_000).length == 11
+  expect shortest(scanner, nat(2), 10_000) fails TooFew { most: nat(1) }
 }
 
 test "a length is found even though shorter and longer ones have no patterns" {
@@ -81,7 +82,7 @@ test "a length is found even though shorter and longer ones have no patterns" {
 
   expect [11, 13, 16, 17, 19].map(length => count_at(scanner.rules, length))
     == ["1", "0", "1", "2", "0"]
-  expect shortest(scanner, Nat.from_u64(2), 10_000).length == 17
+  expect shortest(scanner, nat(2), 10_000).length == 17
 }
 
 // A length's time and memory go by its number of states.

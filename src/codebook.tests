@@ -1,7 +1,6 @@
+import ./fixtures { SmallBook, nat, serial_at, small_books }
 import ./model { Model, all_rows, models, row_of }
 import ./rules { Rules, Widths }
-
-fn nat(number: Int) -> Nat { Nat.from_u64(u64(number)) }
 
 fn error_of(book: Codebook, row: Str) -> DecodeError? {
   _ = book.decode(row_of(row)) catch reason { return reason }
@@ -31,20 +30,15 @@ fn expected_error(model: Model, last: Str, row: Str) -> DecodeError {
 
 test "just the first patterns of the shortest length decode, and other rows have the model's fault" {
   for model in models() {
-    by_length = List.filled_by(10, length => model.patterns(length))
-    for count in [1, 2, 7] {
-      length = by_length.find_where(patterns => patterns.size >= count) else continue
-      used = by_length[length][..count]
-      serials = Serials { first: nat(50), last: nat(49 + count) }
-      book = Codebook(Scanner(model.rules()), serials, 10_000)
-      expect book.encode(nat(49)) is none and book.encode(nat(50 + count)) is none
+    for SmallBook { book, length, used } in small_books(model, counts: [1, 2, 7], longest: 9) {
+      expect book.encode(serial_at(-1)) is none and book.encode(serial_at(used.size)) is none
       for size in 0..=length + 2 {
         for row in all_rows(size) {
           if used.find(row) is some(position) {
-            expect book.encode(nat(50 + position)) == row_of(row)
-            expect book.decode(row_of(row)) == nat(50 + position)
+            expect book.encode(serial_at(position)) == row_of(row)
+            expect book.decode(row_of(row)) == serial_at(position)
           } else {
-            expect error_of(book, row) == expected_error(model, used[count - 1], row)
+            expect error_of(book, row) == expected_error(model, used[used.size - 1], row)
           }
         }
       }

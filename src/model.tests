@@ -114,6 +114,16 @@ fn last_run(row: Str) -> (Dot, Int) {
   (dot, if row.bytes.find_last(other) is some(at) { at + 1 } else { 0 })
 }
 
+// The indexes at which two rows of one length differ.
+pub fn differences(row: Str, other: Str) -> List<Size> {
+  var found = List<Size>()
+  for at in 0..row.size {
+    if row[at] != other[at] { found.push(at) }
+  }
+
+  found
+}
+
 // Every row of this length, in order.
 pub fn all_rows(length: Size) -> List<Text> {
   if length == 0 { return [""] }

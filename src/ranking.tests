@@ -1,3 +1,4 @@
+import ./fixtures { nat }
 import ./model { models, row_of }
 
 test "the ranks are the positions in the model's list of patterns" {
@@ -6,12 +7,12 @@ test "the ranks are the positions in the model's list of patterns" {
       ranking = Ranking(Scanner(model.rules()), length)
       patterns = model.patterns(length)
       for position, pattern in patterns {
-        rank = Nat.from_u64(u64(position))
+        rank = nat(position)
         expect ranking.pattern(rank) == row_of(pattern)
         expect ranking.rank(row_of(pattern)) == rank
       }
 
-      expect ranking.pattern(Nat.from_u64(u64(patterns.size))) is none
+      expect ranking.pattern(nat(patterns.size)) is none
     }
   }
 }

@@ -1,21 +1,17 @@
-import ./model { all_rows, checksum_models, row_of }
+import ./fixtures { SmallBook, nat, serial_at, small_books }
+import ./model { all_rows, checksum_models, differences, row_of }
 import ./rules { Rules, Widths }
 import ./scanner { Scanner }
 import ./serials { Serials }
 
-fn nat(number: Int) -> Nat { Nat.from_u64(u64(number)) }
-
-// Compares the row with every pattern that's used. The first of them is serial 50's.
+// Compares the row with every pattern that a small book uses.
 fn expected_repair(used: [Text], row: Str) -> Repair? {
   var repairs = List<Repair>()
   for position, pattern in used {
     if pattern.size != row.size { continue }
-    var differences = List<Size>()
-    for at in 0..row.size {
-      if row[at] != pattern[at] { differences.push(at) }
+    if differences(row, pattern) is [at] {
+      repairs.push(Repair { serial: serial_at(position), at })
     }
-
-    if differences is [at] { repairs.push(Repair { serial: nat(50 + position), at }) }
   }
 
   if repairs is [only] { only } else { none }
@@ -23,14 +19,10 @@ fn expected_repair(used: [Text], row: Str) -> Repair? {
 
 test "a row is repaired just when it's one dot from exactly one of the patterns that are used" {
   for model in checksum_models() {
-    by_length = List.filled_by(11, length => model.patterns(length))
-    for count in [1, 2, 7] {
-      length = by_length.find_where(patterns => patterns.size >= count) else continue
-      serials = Serials { first: nat(50), last: nat(49 + count) }
-      book = Codebook(Scanner(model.rules()), serials, 10_000)
+    for SmallBook { book, length, used } in small_books(model, counts: [1, 2, 7], longest: 10) {
       for size in length - 1..=length + 1 {
         for row in all_rows(size) {
-          expect find_repair(book, row_of(row)) == expected_repair(by_length[length][..count], row)
+          expect find_repair(book, row_of(row)) == expected_repair(used, row)
         }
       }
     }
