@@ -2,14 +2,14 @@
 import big { Nat }
 import ./legality { pattern_count }
 import ./rules { Rules }
-import ./scanner { Scanner, State, blank, ways, ways_count_patterns }
+import ./scanner { Scanner, SimplifiedState, blank, simplified_blank, ways, ways_count_patterns }
 
 // How many rows of one length reach each state without breaking a rule.
 pub type Census {
   pub readonly scanner: Scanner,
   pub readonly length: Size,
   pub readonly longest: Size,  // the last length that may be counted
-  rows: Map<State, Nat>,
+  rows: Map<SimplifiedState, Nat>,
 }
   claim @length <= @longest
 
@@ -20,11 +20,11 @@ pub type Census {
         == pattern_count(@scanner.rules, total)
     }
   }
-  claim every state, _ in @rows { state.overlap < @scanner.rules.marker.size }
+  claim every state, _ in @rows { state.stand_in.overlap < @scanner.rules.marker.size }
 
 // The number of patterns that these rows make with `left` more dots.
-spec fn finished(rules: Rules, rows: [MapEntry<State, Nat>], left: Int) -> Int {
-  rows.sum(entry => entry.value.value() * ways(rules, entry.key, left))
+spec fn finished(rules: Rules, rows: [MapEntry<SimplifiedState, Nat>], left: Int) -> Int {
+  rows.sum(entry => entry.value.value() * ways(rules, entry.key.stand_in, left))
 }
 
 // Starts at length 0.
@@ -37,8 +37,8 @@ pub fn Census.new(scanner: Scanner, longest: Size) -> Census {
     ways_count_patterns(scanner.rules, total)
   }
 
-  var rows = Map<State, Nat>()
-  rows[blank] = Nat.from_u64(1)
+  var rows = Map<SimplifiedState, Nat>()
+  rows[simplified_blank] = Nat.from_u64(1)
   Census { scanner, length: 0, longest, rows }
 }
 
@@ -48,28 +48,28 @@ pub fn Census.lengthen(edit self) {
   claim @scanner == old @scanner and @length == old @length + 1 and @longest == old @longest
 
   left = @longest - @length - 1
-  var longer = Map<State, Nat>()
+  var longer = Map<SimplifiedState, Nat>()
   for state, count in @rows {
-    invariant every next, _ in longer { next.overlap < @scanner.rules.marker.size }
+    invariant every next, _ in longer { next.stand_in.overlap < @scanner.rules.marker.size }
     invariant every more in 0..left + 1 {
       finished(@scanner.rules, longer.entry_list(), more)
         == finished(@scanner.rules, @rows.entry_list()[..@rows.size - _rest.size()], more + 1)
     }
 
-    add_rows(edit longer, @scanner.step_within(state, :light, left), count)
-    add_rows(edit longer, @scanner.step_within(state, :dark, left), count)
+    add_rows(edit longer, @scanner.step_simplified(state.stand_in, :light, left), count)
+    add_rows(edit longer, @scanner.step_simplified(state.stand_in, :dark, left), count)
   }
 
   @rows = longer
   @length += 1
 }
 
-fn add_rows(edit rows: Map<State, Nat>, reached: State?, count: Nat) {
+fn add_rows(edit rows: Map<SimplifiedState, Nat>, reached: SimplifiedState?, count: Nat) {
   claim every rules: Rules {
     every left: Size {
       finished(rules, rows.entry_list(), left)
         == finished(rules, (old rows).entry_list(), left)
-          + count.value() * ways(rules, reached, left)
+          + count.value() * ways(rules, reached?.stand_in, left)
     }
   }
 
@@ -86,7 +86,7 @@ pub fn Census.count(self) -> Nat {
     invariant total.value()
       == finished(@scanner.rules, @rows.entry_list()[..@rows.size - _rest.size()], 0)
 
-    if @scanner.can_end(state) { total = total.add(count) }
+    if @scanner.can_end(state.stand_in) { total = total.add(count) }
   }
 
   total

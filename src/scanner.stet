@@ -10,9 +10,8 @@ import ./rules { Fault, Problem, Remainder, Rules }
 
 part proofs/scanner, proofs/faults
 
-// All that matters about the dots so far. Rows that reach the same state can be finished in the
-// same ways, which is what lets them be counted together. For counting, `Scanner.step_within` may
-// give a lower width or ink than the row's own.
+// All that matters about a row's dots so far, exactly. Rows that reach the same state can be
+// finished in the same ways.
 pub data State {
   marker_read: Size,    // how many of the leading marker's dots have been read
   overlap: Size,        // the overlap with the marker, leaving out the row's first dot
@@ -32,6 +31,16 @@ pub const blank = State {
   checksum: 0,
   phase: 0,
 }
+
+// A state that has forgotten how near its row is to any limit that the dots left can't break.
+// Counts are kept by these, so that rows that differ only in that are counted together. Otherwise
+// "no limit" would mean a count for each width, at each length.
+//
+// The stand-in can be finished in as many ways as the row's exact state. But its width and ink may
+// be lower, so it's only good for counting, and not for saying anything about the row.
+pub data SimplifiedState { stand_in: State }
+
+pub const simplified_blank = SimplifiedState { stand_in: blank }
 
 pub type Scanner { pub readonly rules: Rules, finder: Finder }
   claim @finder.marker == @rules.marker
@@ -101,16 +110,14 @@ pub fn Scanner.step(self, state: State, dot: Dot) -> State? {
   if @problem_with(state, dot) is none { @advance(state, dot) } else { none }
 }
 
-// Like `step`, for a row that will have at most `left` dots after this one. It forgets how near the
-// row is to any limit that those dots can't break, so rows that differ only in that are counted
-// together. Otherwise "no limit" would mean a state for each width, at each length.
-pub fn Scanner.step_within(self, state: State, dot: Dot, left: Size) -> State? {
+// Like `step`, but simplifies the new state for a row that will have at most `left` more dots.
+pub fn Scanner.step_simplified(self, state: State, dot: Dot, left: Size) -> SimplifiedState? {
   proved require state.overlap < @rules.marker.size
-  claim result == state_within(@rules, state, dot, left)
+  claim result == simplified_after(@rules, state, dot, left)
 
   // What's forgotten changes no count, so a limit that can be reached is still kept exactly.
   claim every more in 0..left + 1 {
-    ways(@rules, result, more) == ways(@rules, state_after(@rules, state, dot), more)
+    ways(@rules, result?.stand_in, more) == ways(@rules, state_after(@rules, state, dot), more)
   } by {
     if state_after(@rules, state, dot) is some(next) {
       simplifying_keeps_ways(@rules, next, left, more)
@@ -123,7 +130,7 @@ pub fn Scanner.step_within(self, state: State, dot: Dot, left: Size) -> State? {
   limits = @rules.widths(dot)
   if next.width + left <= limits.max { next.width = min(next.width, limits.min) }
   if next.ink + left <= @rules.ink { next.ink = 0 }
-  next
+  SimplifiedState { stand_in: next }
 }
 
 // Returns true if a row that ends in this state is legal.

@@ -2,13 +2,13 @@ part of ranking
 
 // The layer's counts are right for this many dots left.
 spec fn has_right_counts(rules: Rules, layer: Layer, left: Int) -> Bool {
-  every state, count in layer { count.value() == ways(rules, state, left) }
+  every state, count in layer { count.value() == ways(rules, state.stand_in, left) }
 }
 
 // Whichever dot comes after this state, the later layer has a count for it.
-spec fn leads_into(rules: Rules, state: State, later: Layer, left: Int) -> Bool {
-  (if state_within(rules, state, :light, left) is some(next) { later.has(next) })
-    and (if state_within(rules, state, :dark, left) is some(next) { later.has(next) })
+spec fn leads_into(rules: Rules, state: SimplifiedState, later: Layer, left: Int) -> Bool {
+  (if simplified_after(rules, state.stand_in, :light, left) is some(next) { later.has(next) })
+    and (if simplified_after(rules, state.stand_in, :dark, left) is some(next) { later.has(next) })
 }
 
 spec fn are_layers(rules: Rules, layers: [Layer]) -> Bool {
@@ -19,14 +19,21 @@ spec fn are_layers(rules: Rules, layers: [Layer]) -> Bool {
 }
 
 // None of these states has completed a second marker, so the scanner can take a dot in each.
-spec fn can_go_on(rules: Rules, states: [State]) -> Bool {
-  every state in states { state.overlap < rules.marker.size }
+spec fn can_go_on(rules: Rules, states: [SimplifiedState]) -> Bool {
+  every state in states { state.stand_in.overlap < rules.marker.size }
 }
 
-spec fn has_successors(rules: Rules, states: [State], later: [State], left: Int) -> Bool {
+spec fn has_successors(
+  rules: Rules,
+  states: [SimplifiedState],
+  later: [SimplifiedState],
+  left: Int,
+) -> Bool {
   every state in states {
-    (if state_within(rules, state, :light, left) is some(next) { later.has(next) })
-      and (if state_within(rules, state, :dark, left) is some(next) { later.has(next) })
+    (if simplified_after(rules, state.stand_in, :light, left) is some(next) { later.has(next) })
+      and (if simplified_after(rules, state.stand_in, :dark, left) is some(next) {
+        later.has(next)
+      })
   }
 }
 

@@ -56,21 +56,15 @@ pub spec fn state_after(rules: Rules, state: State, dot: Dot) -> State? {
   }
 }
 
-// The state without what `Scanner.step_within` forgets when this many dots are left.
-pub spec fn simplified(rules: Rules, state: State, left: Int) -> State {
+// The state without what `Scanner.step_simplified` forgets when this many dots are left.
+pub spec fn simplified(rules: Rules, state: State, left: Int) -> SimplifiedState {
   limits = limits_on(rules, state.dot)
-  State {
-    ..state,
-    width: if state.width + left <= limits.max {
-      min(state.width, limits.min)
-    } else {
-      state.width
-    },
-    ink: if state.ink + left <= rules.ink { 0 } else { state.ink },
-  }
+  width = if state.width + left <= limits.max { min(state.width, limits.min) } else { state.width }
+  ink = if state.ink + left <= rules.ink { 0 } else { state.ink }
+  SimplifiedState { stand_in: State { ..state, width, ink } }
 }
 
-pub spec fn state_within(rules: Rules, state: State, dot: Dot, left: Int) -> State? {
+pub spec fn simplified_after(rules: Rules, state: State, dot: Dot, left: Int) -> SimplifiedState? {
   simplified(rules, try state_after(rules, state, dot), left)
 }
 
@@ -178,17 +172,17 @@ pub spec fn ways(rules: Rules, reached: State?, left: Int) -> Int {
 // What's forgotten now would have been forgotten after the next dot anyway.
 pub proof fn simplifying_early_is_safe(rules: Rules, state: State, dot: Dot, left: Int) {
   require left >= 0
-  claim state_within(rules, simplified(rules, state, left + 1), dot, left)
-    == state_within(rules, state, dot, left)
+  claim simplified_after(rules, simplified(rules, state, left + 1).stand_in, dot, left)
+    == simplified_after(rules, state, dot, left)
 }
 
 proof fn simplifying_keeps_ways(rules: Rules, state: State, left: Int, more: Int) {
   require 0 <= more <= left
-  claim ways(rules, simplified(rules, state, left), more) == ways(rules, state, more)
+  claim ways(rules, simplified(rules, state, left).stand_in, more) == ways(rules, state, more)
   decreases more
 
   if more == 0 { return }
-  simpler = simplified(rules, state, left)
+  simpler = simplified(rules, state, left).stand_in
 
   // After either dot, both states simplify to the same one, which has as many ways as each.
   simplifying_early_is_safe(rules, state, :light, left - 1)
