@@ -4,8 +4,8 @@
 . "$(dirname "$0")/helpers.sh"
 
 # check_sheets INK M MISTAKEN WITHHELD
-# M is empty for no checksum. The last two are README.md's counts of the backward rows that are
-# another serial's pattern, and that the checksum has to catch.
+# M is empty for no checksum. The last two count the backward rows that are another serial's
+# pattern, and those that the checksum has to catch. README.md's table is taken from them.
 check_sheets() {
   options="--bars 2-5 --spaces 2-4 --ink $1 --marker 1111100 --serials 0-9999 ${2:+--checksum $2}"
   seq 0 9999 | "$PROGRAM" encode $options > rows

@@ -84,7 +84,7 @@ test "a row that can't be repaired is rejected just as without --repair" with sc
   })
 }
 
-// This is README.md's example, which is serial 1 with dot 12 lost and a dot of paper at its end.
+// The row is serial 1's, with dot 12 lost and a dot of paper at its end.
 test "a row that lost a dot is rejected, but --repair may give it another serial" with scenarios {
   with_tool(() => {
     command = "decode {checksum_sheets(97)}"
