@@ -186,7 +186,7 @@ proof fn simplifying_keeps_ways(rules: Rules, state: State, left: Int, more: Int
 
   // After either dot, both states simplify to the same one, which has as many ways as each.
   simplifying_early_is_safe(rules, state, :light, left - 1)
-  simplifying_early_is_safe(rules, state, :dark, left - 1)
+  simplifying_early_is_safe(rules, state, :dark, left - 1)  // A dark dot is no different.
   if state_after(rules, state, :light) is some(next) {
     simplifying_keeps_ways(rules, next, left - 1, more - 1)
   }
