@@ -88,9 +88,9 @@ counted from 1 on the left, as in `stripes: line 2: dot 15: the bar is thinner t
 - **`--max-length N`** is the width of the print head, from 1 to 1000000 dots. `shortest`, `encode`
   and `decode` refuse a range that needs more, before they read any input. It's 10000 if you leave
   it out, so longer rows need it even to be decoded.
-- **`--checksum M`,** for an M from 2 to 1000, catches any one misread dot. From the row's start,
-  the dots weigh 1, 2 and so on up to M-1, and then from 1 again. The checksum is the total weight
-  of the dark dots, modulo M. No dots are set aside for it.
+- **`--checksum M`,** for an M from 2 to 1000, catches any one misread dot on a sheet that's the
+  right way up. From the row's start, the dots weigh 1, 2 and so on up to M-1, and then from 1
+  again. The checksum is the total weight of the dark dots, modulo M. No dots are set aside for it.
 - **`decode --either-way`** also takes a serial's pattern backward, and answers `4711 reversed`. It
   changes no pattern, so it works on sheets that are already printed.
 - **`decode --repair`** needs a checksum. It also takes a row that's one dot from exactly one
@@ -111,7 +111,8 @@ rejected. At 500 dots or more, no M is large enough to rule that out.
 
 Go no higher than you need. Only about one pattern in M is left, and its dark dots have to weigh at
 least M, so a larger M takes more dots and more ink. With `--ink 28`, 1000 leaves no patterns at
-all. Where ink is scarce, the length can grow nearly M times.
+all. Where ink is scarce, the length can grow nearly M times. The least ink below is the smallest
+budget that holds the range at any length.
 
 | M    | Dots | Least ink | One misread dot: repaired | Two: decoded wrongly | Two: repaired wrongly |
 |-----:|-----:|----------:|--------------------------:|---------------------:|----------------------:|
@@ -200,7 +201,8 @@ nothing about time. These are only tested:
 - that printed sheets keep their patterns from one version to the next, for a million serials
 - the table of upside-down sheets
 
-The percentages, times and sizes on this page were measured by hand.
+The percentages, times and sizes on this page were measured by hand, and those for two misread dots
+on only a tenth of the serials.
 
 ## Working on it
 
